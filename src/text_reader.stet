@@ -1,0 +1,87 @@
+// Builds a workbook from its text form, which FORMAT.md describes.
+import scan { ParseError, Scanner }
+import ./grid
+import ./value { StringPool, Value }
+import ./words
+import ./workbook { Block, Content, Sheet, Workbook }
+
+const area_bytes = ascii_set_where(byte => byte.is_letter() or byte.is_digit() or byte == ':')
+
+// A sheet as it was written, with the number of each block's line.
+type Draft { name: Text, blocks: List<(Block, Int)> = [] }
+
+pub fn read(text: Str) -> Workbook {
+  var strings = StringPool.new(), drafts = List<Draft>(), sheet_keys = Set<Text>()
+  each_statement(text, (edit input, line) => {
+    if input.eat_keyword("sheet", area_bytes) {
+      name = read_sheet_name(edit input)
+      if not sheet_keys.add(words.key(name)) { fail input.error("another sheet has this name") }
+      drafts.push(Draft { name })
+    } else {
+      edit draft = drafts.last() else fail input.error("expected a sheet before its cells")
+      draft.blocks.push((read_block(edit input, edit strings), line))
+    }
+
+    input.expect_end()
+  })
+
+  var sheets = List<Sheet>()
+  for draft in take drafts { sheets.push(draft.finish()) }
+  Workbook { strings: strings.list(), sheets }
+}
+
+// Calls `handle` for each line that isn't blank or a comment, and adds its number to any error.
+fn each_statement(text: Str, handle: fn(edit Scanner, Int) fails ParseError) {
+  for index, line in text.trim_prefix("\u{feff}").lines() {
+    var input = scan.new(line)
+    if input.skip_to_token() is none | some('#') { continue }
+    handle(edit input, index + 1) catch e { fail ParseError { ..e, line: index + 1 } }
+  }
+}
+
+fn read_sheet_name(edit input: Scanner) -> Text {
+  _ = input.skip_to_token()
+  name = words.read_sheet_label(edit input)
+  if name.is_empty() {
+    fail input.error("expected a sheet's name, as in Sales or '2027 plan'")
+  }
+
+  name
+}
+
+fn read_block(edit input: Scanner, edit strings: StringPool) -> Block {
+  start = input.offset()
+  area = grid.parse_area(input.eat_while(area_bytes))
+    else fail input.error_at(start, "expected a cell or a range, from A1 to XFD1048576")
+  Block { area, content: :constant(read_constant(edit input, edit strings)) }
+}
+
+fn read_constant(edit input: Scanner, edit strings: StringPool) -> Value {
+  if input.eat_token("-") {
+    magnitude = value.read_number(edit input) else fail input.error("expected a number")
+    return :number(0.0 - magnitude)  // This stores -0 as 0, which is how it would be printed.
+  }
+
+  value.read_value(edit input, edit strings)
+    else fail input.error("expected a number, quoted text, TRUE, FALSE or an error value")
+}
+
+fn Draft.finish(take self) -> Sheet {
+  Draft { name, blocks: unsorted } = take self
+  var written = unsorted
+  written.sort_by_int(((block, _)) => workbook.reading_order(block.area))
+
+  var blocks = List<Block>(), lines = List<Int>()
+  for (block, line) in take written {
+    blocks.push(block)
+    lines.push(line)
+  }
+
+  if workbook.find_overlap(blocks) is some((one, other)) {
+    (earlier, later) = if lines[one] < lines[other] { (one, other) } else { (other, one) }
+    message = "{blocks[later].area} overlaps {blocks[earlier].area}, from line {lines[earlier]}"
+    fail ParseError { message, offset: 0, line: lines[later], column: 1 }
+  }
+
+  Sheet { name, blocks }
+}

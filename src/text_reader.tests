@@ -1,0 +1,36 @@
+import ./helpers { printed }
+
+fn error_in(text: Str) -> Text {
+  _ = read(text) catch e { return "{e.line}:{e.column}: {e.message}" }
+  "no error"
+}
+
+test "cells are put in reading order, and comments are dropped" {
+  text = """
+    \u{feff}# Prices
+    sheet 'Price list'
+      b2   -1.50\r
+      A2:A4 "bolt"
+
+      C1 #N/A
+    sheet Empty
+    """
+  expect printed(read(text)) == """
+    sheet 'Price list'
+    C1 #N/A
+    A2:A4 "bolt"
+    B2 -1.5
+    sheet Empty
+    """
+}
+
+expect printed(read("")) == ""
+expect printed(read("sheet S\nA1 -0")) == "sheet S\nA1 0"
+
+expect error_in("A1 1") == "1:1: expected a sheet before its cells"
+expect error_in("sheet ''") == "1:9: expected a sheet's name, as in Sales or '2027 plan'"
+expect error_in("sheet Sales\nsheet SALES") == "2:12: another sheet has this name"
+expect error_in("sheet S\nXFE1 1") == "2:1: expected a cell or a range, from A1 to XFD1048576"
+expect error_in("sheet S\nA1 \"open") == "2:4: this quote isn't closed"
+expect error_in("sheet S\nB2 1\nA1:C3 2") == "3:1: A1:C3 overlaps B2, from line 2"
+expect error_in("sheet S\nA1 1 2").starts_with("2:6: ")

@@ -1,0 +1,38 @@
+// A workbook in memory.
+import sorted { SortedMap }
+import ./grid { Area, Line, max_columns }
+import ./value { Value }
+
+pub type Content = constant(Value)
+
+// A rectangle of cells that share their content. It's often just one cell. Nothing is stored for
+// each cell, so a block costs the same whatever its size.
+pub data Block { area: Area, content: Content }
+
+// The blocks are in reading order, and don't overlap.
+pub data Sheet { name: Text, blocks: List<Block> }
+
+pub data Workbook { strings: List<Text>, sheets: List<Sheet> }
+
+// A key that sorts areas by their first cells, row by row.
+pub fn reading_order(area: Area) -> Int { area.rows.first * max_columns + area.columns.first }
+
+// Returns the positions of two blocks that share a cell, if there are any. The blocks have to be in
+// reading order.
+pub fn find_overlap(blocks: [Block]) -> (Size, Size)? {
+  // The latest block in each stretch of columns, by its first column. They have no column in
+  // common.
+  var latest = SortedMap<Line, Size>.new()
+  for index, block in blocks {
+    while latest.iter().at_most(block.area.columns.last).descending().first() is some(entry) {
+      (column, earlier) = (entry.key, entry.value)
+      if not blocks[earlier].area.columns.overlaps(block.area.columns) { break }
+      if blocks[earlier].area.rows.overlaps(block.area.rows) { return (earlier, index) }
+      _ = latest.remove(column)  // It ended above this block, and so above all the later ones.
+    }
+
+    _ = latest.put(block.area.columns.first, index)
+  }
+
+  none
+}
