@@ -4,7 +4,7 @@ import unicode
 
 fn starts_word(c: Char) -> Bool { c == '_' or unicode.is_letter(c) }
 
-fn continues_word(c: Char) -> Bool { starts_word(c) or c.is_digit() or c == '.' }
+pub fn continues_word(c: Char) -> Bool { starts_word(c) or c.is_digit() or c == '.' }
 
 pub fn is_word(text: Str) -> Bool {
   text.chars.first() is some(c) and starts_word(c) and text.chars.all(each => continues_word(each))

@@ -1,0 +1,64 @@
+// A formula is a list of tokens in postfix order, so (A1+2)*3 is A1 2 + 3 *. Parentheses aren't
+// stored. The precedence is the usual one in spreadsheets, where -2^2 means (-2)^2, and every
+// binary operator, even ^, groups from the left.
+import ./reference { Reference }
+import ./value { StringId, Value }
+
+pub table Binary   | symbol: Str | precedence: Int {
+  // A symbol comes before any that it starts with, since the parser tries them in order.
+  not_equal        | "<>"        | 1
+  less_or_equal    | "<="        | 1
+  greater_or_equal | ">="        | 1
+  equal            | "="         | 1
+  less             | "<"         | 1
+  greater          | ">"         | 1
+  join             | "&"         | 2
+  add              | "+"         | 3
+  subtract         | "-"         | 3
+  multiply         | "*"         | 4
+  divide           | "/"         | 4
+  power            | "^"         | 5
+}
+
+pub table Prefix | symbol: Str {
+  plus           | "+"
+  minus          | "-"
+}
+
+pub type Token =
+  | constant(Value)  // A number here is never negative, since its sign is an operator.
+  | reference(Reference)
+  | prefix(Prefix)
+  | percent
+  | binary(Binary)
+  | call(function: StringId, arguments: Size)
+
+pub fn Token.operand_count(self) -> Size {
+  match self {
+    :constant(_) | :reference(_) => 0
+    :prefix(_) | :percent => 1
+    :binary(_) => 2
+    :call(_, arguments) => arguments
+  }
+}
+
+// A higher one binds more tightly.
+pub fn Token.precedence(self) -> Int {
+  match self {
+    :binary(operator) => operator.precedence
+    :percent => 6
+    :prefix(_) => 7
+    :constant(_) | :reference(_) | :call(_, _) => 8
+  }
+}
+
+// Returns true if every token finds its operands, and just one value is left at the end.
+pub fn is_expression(tokens: [Token]) -> Bool {
+  var depth = 0
+  for token in tokens {
+    if token.operand_count() > depth { return false }
+    depth += 1 - token.operand_count()
+  }
+
+  depth == 1
+}
