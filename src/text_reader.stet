@@ -1,5 +1,6 @@
 // Builds a workbook from its text form, which FORMAT.md describes.
 import scan { ParseError, Scanner }
+import ./formula_parser { Scope }
 import ./grid
 import ./value { StringPool, Value }
 import ./words
@@ -11,15 +12,14 @@ const area_bytes = ascii_set_where(byte => byte.is_letter() or byte.is_digit() o
 type Draft { name: Text, blocks: List<(Block, Int)> = [] }
 
 pub fn read(text: Str) -> Workbook {
-  var strings = StringPool.new(), drafts = List<Draft>(), sheet_keys = Set<Text>()
+  scope = read_declarations(text)
+  var strings = StringPool.new(), drafts = List<Draft>()
   each_statement(text, (edit input, line) => {
     if input.eat_keyword("sheet", area_bytes) {
-      name = read_sheet_name(edit input)
-      if not sheet_keys.add(words.key(name)) { fail input.error("another sheet has this name") }
-      drafts.push(Draft { name })
+      drafts.push(Draft { name: read_sheet_name(edit input) })
     } else {
       edit draft = drafts.last() else fail input.error("expected a sheet before its cells")
-      draft.blocks.push((read_block(edit input, edit strings), line))
+      draft.blocks.push((read_block(edit input, scope, edit strings), line))
     }
 
     input.expect_end()
@@ -28,6 +28,25 @@ pub fn read(text: Str) -> Workbook {
   var sheets = List<Sheet>()
   for draft in take drafts { sheets.push(draft.finish()) }
   Workbook { strings: strings.list(), sheets }
+}
+
+// This is a pass of its own, so that a formula can refer to something that's declared below it.
+fn read_declarations(text: Str) -> Scope {
+  var scope = Scope {}
+  each_statement(text, (edit input, _) => {
+    if input.eat_keyword("sheet", area_bytes) {
+      name = read_sheet_name(edit input)
+      if not declare(edit scope.sheets, name) { fail input.error("another sheet has this name") }
+    }
+  })
+
+  scope
+}
+
+// Gives the name the next position, or returns false if it's taken.
+fn declare(edit positions: Map<Text, Size>, name: Str) -> Bool {
+  next = positions.size
+  positions.get_or_insert(words.key(name), next) == next
 }
 
 // Calls `handle` for each line that isn't blank or a comment, and adds its number to any error.
@@ -49,10 +68,17 @@ fn read_sheet_name(edit input: Scanner) -> Text {
   name
 }
 
-fn read_block(edit input: Scanner, edit strings: StringPool) -> Block {
+fn read_block(edit input: Scanner, scope: Scope, edit strings: StringPool) -> Block {
   start = input.offset()
   area = grid.parse_area(input.eat_while(area_bytes))
     else fail input.error_at(start, "expected a cell or a range, from A1 to XFD1048576")
+  if input.eat_token("=") {
+    return Block {
+      area,
+      content: :formula(formula_parser.parse(edit input, area, scope, edit strings)),
+    }
+  }
+
   Block { area, content: :constant(read_constant(edit input, edit strings)) }
 }
 
@@ -63,7 +89,7 @@ fn read_constant(edit input: Scanner, edit strings: StringPool) -> Value {
   }
 
   value.read_value(edit input, edit strings)
-    else fail input.error("expected a number, quoted text, TRUE, FALSE or an error value")
+    else fail input.error("expected a number, quoted text, TRUE, FALSE, an error or a =formula")
 }
 
 fn Draft.finish(take self) -> Sheet {

@@ -34,3 +34,17 @@ expect error_in("sheet S\nXFE1 1") == "2:1: expected a cell or a range, from A1 
 expect error_in("sheet S\nA1 \"open") == "2:4: this quote isn't closed"
 expect error_in("sheet S\nB2 1\nA1:C3 2") == "3:1: A1:C3 overlaps B2, from line 2"
 expect error_in("sheet S\nA1 1 2").starts_with("2:6: ")
+expect error_in("sheet S\n\nA1 =1+*2") == "3:7: expected a value"
+
+test "a block's formula is written for its first cell, and may use a later sheet" {
+  book = read("sheet S\nC2:D3 = ($A2 * 'the rates'!B$1)\nsheet 'The rates'")
+  expect printed(book) == "sheet S\nC2:D3 =$A2*'The rates'!B$1\nsheet 'The rates'"
+  expect printed(book, :cells) == """
+    sheet S
+    C2 =$A2*'The rates'!B$1
+    D2 =$A2*'The rates'!C$1
+    C3 =$A3*'The rates'!B$1
+    D3 =$A3*'The rates'!C$1
+    sheet 'The rates'
+    """
+}

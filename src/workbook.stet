@@ -1,9 +1,10 @@
 // A workbook in memory.
 import sorted { SortedMap }
+import ./formula { Token }
 import ./grid { Area, Line, max_columns }
 import ./value { Value }
 
-pub type Content = constant(Value)
+pub type Content = constant(Value) | formula(List<Token>)
 
 // A rectangle of cells that share their content. It's often just one cell. Nothing is stored for
 // each cell, so a block costs the same whatever its size.
