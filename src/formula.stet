@@ -28,6 +28,7 @@ pub table Prefix | symbol: Str {
 pub type Token =
   | constant(Value)  // A number here is never negative, since its sign is an operator.
   | reference(Reference)
+  | name(Size)  // This is a position in the workbook's named areas.
   | prefix(Prefix)
   | percent
   | binary(Binary)
@@ -35,7 +36,7 @@ pub type Token =
 
 pub fn Token.operand_count(self) -> Size {
   match self {
-    :constant(_) | :reference(_) => 0
+    :constant(_) | :reference(_) | :name(_) => 0
     :prefix(_) | :percent => 1
     :binary(_) => 2
     :call(_, arguments) => arguments
@@ -48,7 +49,7 @@ pub fn Token.precedence(self) -> Int {
     :binary(operator) => operator.precedence
     :percent => 6
     :prefix(_) => 7
-    :constant(_) | :reference(_) | :call(_, _) => 8
+    :constant(_) | :reference(_) | :name(_) | :call(_, _) => 8
   }
 }
 

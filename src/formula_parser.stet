@@ -7,8 +7,8 @@ import ./reference { Reference }
 import ./value { StringId, StringPool }
 import ./words
 
-// What a formula may refer to: the position of each sheet, by the key of its name.
-pub data Scope { sheets: Map<Text, Size> = Map() }
+// What a formula may refer to: the position of each sheet and named area, by the key of its name.
+pub data Scope { sheets: Map<Text, Size> = Map(), names: Map<Text, Size> = Map() }
 
 // Something that was read, and is waiting for the end of its last operand.
 type Pending = operator(Token) | group | call(function: StringId, commas: Size)
@@ -123,7 +123,13 @@ fn read_leaf(edit input: Scanner, block: Area, scope: Scope, edit strings: Strin
     fail input.error_at(start, "this reference runs off the sheet for some cells of {block}")
   }
 
-  :constant(value.read_value(edit input, edit strings) else fail input.error("expected a value"))
+  if value.read_value(edit input, edit strings) is some(constant) { return :constant(constant) }
+
+  name = words.read_word(edit input)
+  if name.is_empty() { fail input.error("expected a value") }
+  position = scope.names.get(words.key(name))
+    else fail input.error_at(start, "{name} isn't a cell or a named area")
+  :name(position)
 }
 
 // Reads a reference with or without a sheet, or else nothing.

@@ -3,8 +3,9 @@
 import ./formula { Token }
 import ./grid { Area }
 import ./reference { Reference }
+import ./value { ErrorValue }
 import ./words
-import ./workbook { Workbook }
+import ./workbook { NamedArea, Workbook }
 
 // What's left to print: the expression that ends at a token, or some punctuation.
 type Task = expression(end: Size) | punctuation(Str)
@@ -45,6 +46,7 @@ fn opening(book: Workbook, token: Token, host: Area) -> Text {
   match token {
     :constant(value) => value.spelled(book.strings)
     :reference(target) => spell_reference(book, target, host)
+    :name(position) => book.names[position].name
     :prefix(sign) => sign.symbol
     :call(function, _) => "{book.strings[function]}("
     :percent | :binary(_) => ""
@@ -80,7 +82,13 @@ fn needs_parentheses(parent: Token, operand: Token, position: Int) -> Bool {
   operand.precedence() < parent.precedence()
 }
 
-pub fn spell_reference(book: Workbook, target: Reference, host: Area) -> Text {
+// Spells what a named area stands for.
+pub fn spell_target(book: Workbook, named: NamedArea) -> Text {
+  target = named.target else return ErrorValue.lost_reference.label
+  spell_reference(book, target, workbook.any_host)
+}
+
+fn spell_reference(book: Workbook, target: Reference, host: Area) -> Text {
   sheet = target.sheet else return target.address(host)
   "{words.sheet_label(book.sheets[sheet].name)}!{target.address(host)}"
 }

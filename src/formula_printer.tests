@@ -4,7 +4,7 @@ import ./formula_parser { Scope }
 import ./value { StringPool }
 
 const home = Area.cell(1, 1)
-const book = Workbook { strings: ["F"], sheets: [] }
+const book = Workbook { strings: ["F"], names: [], sheets: [] }
 
 fn parsed(text: Str) -> List<Token>? {
   var input = scan.new(text), strings = StringPool.new()

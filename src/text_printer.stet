@@ -8,6 +8,10 @@ import ./workbook { Block, Content, Workbook }
 pub type Layout = blocks | cells
 
 pub fn print<E>(book: Workbook, layout: Layout, print_line: fn(Str) fails E) {
+  for named in book.names {
+    print_line("name {named.name} = {formula_printer.spell_target(book, named)}")
+  }
+
   for sheet in book.sheets {
     print_line("sheet {words.sheet_label(sheet.name)}")
     for block in sheet.blocks {

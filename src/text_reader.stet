@@ -2,9 +2,9 @@
 import scan { ParseError, Scanner }
 import ./formula_parser { Scope }
 import ./grid
-import ./value { StringPool, Value }
+import ./value { ErrorValue, StringPool, Value }
 import ./words
-import ./workbook { Block, Content, Sheet, Workbook }
+import ./workbook { Block, NamedArea, Sheet, Workbook }
 
 const area_bytes = ascii_set_where(byte => byte.is_letter() or byte.is_digit() or byte == ':')
 
@@ -13,10 +13,12 @@ type Draft { name: Text, blocks: List<(Block, Int)> = [] }
 
 pub fn read(text: Str) -> Workbook {
   scope = read_declarations(text)
-  var strings = StringPool.new(), drafts = List<Draft>()
+  var strings = StringPool.new(), names = List<NamedArea>(), drafts = List<Draft>()
   each_statement(text, (edit input, line) => {
     if input.eat_keyword("sheet", area_bytes) {
       drafts.push(Draft { name: read_sheet_name(edit input) })
+    } else if input.eat_keyword("name", area_bytes) {
+      names.push(read_named_area(edit input, scope))
     } else {
       edit draft = drafts.last() else fail input.error("expected a sheet before its cells")
       draft.blocks.push((read_block(edit input, scope, edit strings), line))
@@ -27,7 +29,7 @@ pub fn read(text: Str) -> Workbook {
 
   var sheets = List<Sheet>()
   for draft in take drafts { sheets.push(draft.finish()) }
-  Workbook { strings: strings.list(), sheets }
+  Workbook { strings: strings.list(), names, sheets }
 }
 
 // This is a pass of its own, so that a formula can refer to something that's declared below it.
@@ -37,6 +39,9 @@ fn read_declarations(text: Str) -> Scope {
     if input.eat_keyword("sheet", area_bytes) {
       name = read_sheet_name(edit input)
       if not declare(edit scope.sheets, name) { fail input.error("another sheet has this name") }
+    } else if input.eat_keyword("name", area_bytes) {
+      name = read_area_name(edit input)
+      if not declare(edit scope.names, name) { fail input.error("another area has this name") }
     }
   })
 
@@ -66,6 +71,31 @@ fn read_sheet_name(edit input: Scanner) -> Text {
   }
 
   name
+}
+
+fn read_area_name(edit input: Scanner) -> Text {
+  _ = input.skip_to_token()
+  start = input.offset()
+  name = words.read_word(edit input)
+  if not workbook.is_area_name(name) {
+    fail input.error_at(start, "expected a word that isn't a cell, TRUE or FALSE")
+  }
+
+  name
+}
+
+fn read_named_area(edit input: Scanner, scope: Scope) -> NamedArea {
+  name = read_area_name(edit input)
+  input.expect_token("=")
+  if input.eat_token(ErrorValue.lost_reference.label) { return NamedArea { name, target: none } }
+
+  start = input.offset()
+  target = formula_parser.read_reference(edit input, workbook.any_host, scope)
+  if target is some(found) and found.sheet is not none {
+    return NamedArea { name, target: found.pinned(workbook.any_host) }
+  }
+
+  fail input.error_at(start, "expected a sheet and a range, as in Sales!B2:B9")
 }
 
 fn read_block(edit input: Scanner, scope: Scope, edit strings: StringPool) -> Block {

@@ -48,3 +48,19 @@ test "a block's formula is written for its first cell, and may use a later sheet
     sheet 'The rates'
     """
 }
+
+test "named areas are pinned, and can be declared anywhere" {
+  book = read("sheet S\nA1 =SUM(größe)+gone\nname Größe = s!B2:C$9\nname Gone=#REF!")
+  expect printed(book) == """
+    name Größe = S!$B$2:$C$9
+    name Gone = #REF!
+    sheet S
+    A1 =SUM(Größe)+Gone
+    """
+}
+
+expect error_in(each("name Tax2027 = #REF!", "name true = #REF!", "name = #REF!"))
+  == "1:6: expected a word that isn't a cell, TRUE or FALSE"
+
+expect error_in("name a = #REF!\nname A = #REF!") == "2:7: another area has this name"
+expect error_in("name a = B2") == "1:10: expected a sheet and a range, as in Sales!B2:B9"

@@ -2,7 +2,9 @@
 import sorted { SortedMap }
 import ./formula { Token }
 import ./grid { Area, Line, max_columns }
+import ./reference { Reference }
 import ./value { Value }
+import ./words
 
 pub type Content = constant(Value) | formula(List<Token>)
 
@@ -13,7 +15,19 @@ pub data Block { area: Area, content: Content }
 // The blocks are in reading order, and don't overlap.
 pub data Sheet { name: Text, blocks: List<Block> }
 
-pub data Workbook { strings: List<Text>, sheets: List<Sheet> }
+// The target names its sheet, and all of its coordinates are fixed. It's none once its cells have
+// been deleted.
+pub data NamedArea { name: Text, target: Reference? }
+
+pub data Workbook { strings: List<Text>, names: List<NamedArea>, sheets: List<Sheet> }
+
+// A named area's target means the same in every cell, so this one stands in as its host.
+pub const any_host = Area.cell(1, 1)
+
+// A formula mustn't be able to mistake an area's name for anything else.
+pub fn is_area_name(name: Str) -> Bool {
+  words.is_word(name) and grid.parse_cell(name) is none and value.parse_boolean(name) is none
+}
 
 // A key that sorts areas by their first cells, row by row.
 pub fn reading_order(area: Area) -> Int { area.rows.first * max_columns + area.columns.first }
