@@ -25,6 +25,14 @@ pub fn Coordinate.target(self, host: Line) -> Int {
   }
 }
 
+// Returns a coordinate of the same kind that means `line` in `host`.
+pub fn Coordinate.aimed_at(self, line: Line, host: Line) -> Coordinate {
+  match self {
+    :fixed(_) => :fixed(line)
+    :relative(_) => :relative(line - host)
+  }
+}
+
 pub fn Span.fits(self, host: Line, axis: Axis) -> Bool {
   1 <= @first.target(host) <= axis.size and 1 <= @last.target(host) <= axis.size
 }
@@ -33,6 +41,13 @@ pub fn Reference.along(self, axis: Axis) -> Span? {
   match axis {
     :rows => @rows
     :columns => @columns
+  }
+}
+
+pub fn Reference.replacing(self, axis: Axis, span: Span) -> Reference {
+  match axis {
+    :rows => Reference { ..self, rows: span }
+    :columns => Reference { ..self, columns: span }
   }
 }
 

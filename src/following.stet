@@ -1,0 +1,161 @@
+// Rewrites a reference so that it follows its cells when rows or columns are inserted or deleted.
+import ./grid { Axis, Interval, Line }
+import ./reference { Coordinate, Reference, Span }
+import ./shift { Shift }
+
+pub data LineEdit { sheet: Size, shift: Shift }
+
+// Where a formula is: its sheet, and its line along the edit's axis.
+pub data Host { sheet: Size, line: Line }
+
+// Returns where a line of any sheet goes, or none if it's gone.
+pub fn LineEdit.moved(self, sheet: Size, line: Line) -> Line? {
+  if sheet == @sheet { @shift.moved(line) } else { line }
+}
+
+// Returns true if the host survives the edit, and the reference is on the sheet from there.
+pub fn LineEdit.applies_to(self, target: Reference, host: Host) -> Bool {
+  if host.line > @shift.axis.size or @moved(host.sheet, host.line) is none { return false }
+  span = target.along(@shift.axis) else return true
+  span.fits(host.line, @shift.axis)
+}
+
+// Returns the reference as the host needs it after the edit, or none if all of its cells are gone.
+// Even a reference to another sheet may change, since the host may have moved away from its target.
+pub fn LineEdit.follow(self, target: Reference, host: Host) -> Reference? {
+  require @applies_to(target, host)
+
+  span = target.along(@shift.axis) else return target
+  new_host = @moved(host.sheet, host.line) else panic("the host survives")
+  var first: Line = span.first.target(host.line), last: Line = span.last.target(host.line)
+  if @reaches(target, host) {
+    (first, last) = (try @shift.moved_end(first, last), try @shift.moved_end(last, first))
+  }
+
+  target.replacing(@shift.axis, Span {
+    first: span.first.aimed_at(first, new_host),
+    last: span.last.aimed_at(last, new_host),
+  })
+}
+
+// Returns true if the edit takes away any of the reference's cells.
+pub fn LineEdit.takes_from(self, target: Reference, host: Host) -> Bool {
+  require @applies_to(target, host)
+
+  if not @reaches(target, host) { return false }
+
+  // A whole column has all that it had after rows are inserted, and a whole row after columns are.
+  span = target.along(@shift.axis) else return @shift.action is :delete
+  Interval.between(span.first.target(host.line), span.last.target(host.line))
+    .overlaps(@shift.gone())
+}
+
+// Returns how many of a sheet's lines after this one share its fate.
+pub fn LineEdit.alike_after(self, host: Host) -> Size {
+  if host.sheet == @sheet { @shift.alike_after(host.line) } else { @shift.axis.size - host.line }
+}
+
+// Returns how many hosts on the following lines are sure to get the same answers from `follow` and
+// `takes_from`. With this a block is rewritten a stretch at a time, however many cells it has.
+pub fn LineEdit.agreeing_after(self, target: Reference, host: Host) -> Size {
+  require @applies_to(target, host)
+
+  hosts = @alike_after(host)
+  span = target.along(@shift.axis) else return hosts
+  if not @reaches(target, host) { return hosts }
+
+  first = @end_agreeing_after(span.first, span.last, host)
+  last = @end_agreeing_after(span.last, span.first, host)
+  min(hosts, min(first else hosts, last else hosts))
+}
+
+// Returns none for a fixed end, which is the same for every host.
+fn LineEdit.end_agreeing_after(self, end: Coordinate, other: Coordinate, host: Host) -> Size? {
+  if end is :fixed(_) { return none }
+
+  // An end that draws in stops at one line for every host, so each needs a different offset.
+  line = end.target(host.line)
+  if @shift.gone().has(line) and not @shift.gone().has(other.target(host.line)) { return 0 }
+  @shift.alike_after(line)
+}
+
+fn LineEdit.reaches(self, target: Reference, host: Host) -> Bool {
+  (target.sheet else host.sheet) == @sheet
+}
+
+// Returns the line that each end of a span means in a host, lowest first.
+spec fn ends(span: Span, host: Line) -> (Int, Int) {
+  (
+    min(meant(span.first, host), meant(span.last, host)),
+    max(meant(span.first, host), meant(span.last, host)),
+  )
+}
+
+spec fn meant(end: Coordinate, host: Line) -> Int {
+  match end {
+    :fixed(line) => line
+    :relative(offset) => host + offset
+  }
+}
+
+spec fn covers(target: Reference, axis: Axis, host: Line, line: Int) -> Bool {
+  span = (if axis is :rows { target.rows } else { target.columns }) else return true
+  ends(span, host).0 <= line <= ends(span, host).1
+}
+
+// Take any line that survives. If the reference covered it, the reference is still there and covers
+// its new place. If not, it doesn't. So a single cell is followed, and a range keeps what it had.
+pub proof fn covers_the_same_cells(change: LineEdit, target: Reference, host: Host, line: Line) {
+  require change.applies_to(target, host), line <= change.shift.axis.size
+
+  spec axis = change.shift.axis
+  claim if change.moved(target.sheet else host.sheet, line) is some(new_line)
+      and change.moved(host.sheet, host.line) is some(new_host) {
+    covers(target, axis, host.line, line)
+      == (change.follow(target, host) is some(after) and covers(after, axis, new_host, new_line))
+  }
+}
+
+// Each end of a reference that's left is on a line that it covered before. So a reference whose
+// cells are all gone can't be left pointing anywhere, and a range doesn't grow at its edges.
+pub proof fn ends_on_its_own_cells(change: LineEdit, target: Reference, host: Host) {
+  require change.applies_to(target, host)
+
+  spec axis = change.shift.axis
+  spec sheet = target.sheet else host.sheet
+  claim if change.follow(target, host) is some(after)
+      and after.along(axis) is some(span)
+      and change.moved(host.sheet, host.line) is some(new_host) {
+    every end in [span.first, span.last] {
+      any line: Line {
+        line <= axis.size
+          and covers(target, axis, host.line, line)
+          and change.moved(sheet, line) is some(new_line)
+          and new_line == meant(end, new_host)
+      }
+    }
+  }
+}
+
+// Nothing else about a reference changes: its sheet, its other axis, or where it has a $.
+pub proof fn keeps_its_form(change: LineEdit, target: Reference, host: Host, axis: Axis) {
+  require change.applies_to(target, host)
+
+  claim if change.follow(target, host) is some(after) {
+    after.sheet == target.sheet and match (target.along(axis), after.along(axis)) {
+      (some(was), some(now)) if axis == change.shift.axis => (was.first is :fixed(_))
+          == (now.first is :fixed(_))
+        and (was.last is :fixed(_)) == (now.last is :fixed(_))
+      (was, now) => was == now
+    }
+  }
+}
+
+pub proof fn a_stretch_agrees(change: LineEdit, target: Reference, host: Host, later: Host) {
+  require change.applies_to(target, host), change.applies_to(target, later)
+  require later.sheet == host.sheet
+  require host.line <= later.line <= host.line + change.agreeing_after(target, host)
+
+  claim change.follow(target, later) == change.follow(target, host)
+  claim change.takes_from(target, later) == change.takes_from(target, host)
+}
