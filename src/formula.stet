@@ -34,6 +34,9 @@ pub type Token =
   | binary(Binary)
   | call(function: StringId, arguments: Size)
 
+// What a reference becomes when its cells are deleted. It's printed as #REF!.
+pub const lost_reference = Token.constant(:error(:lost_reference))
+
 pub fn Token.operand_count(self) -> Size {
   match self {
     :constant(_) | :reference(_) | :name(_) => 0

@@ -21,6 +21,22 @@ pub data NamedArea { name: Text, target: Reference? }
 
 pub data Workbook { strings: List<Text>, names: List<NamedArea>, sheets: List<Sheet> }
 
+// A constant has none.
+pub fn Content.tokens(self) -> [Token] {
+  match self {
+    :constant(_) => []
+    :formula(tokens) => tokens
+  }
+}
+
+// A constant stays as it is.
+pub fn Content.with_tokens(self, take tokens: List<Token>) -> Content {
+  match self {
+    :constant(constant) => :constant(constant)
+    :formula(_) => :formula(tokens)
+  }
+}
+
 // A named area's target means the same in every cell, so this one stands in as its host.
 pub const any_host = Area.cell(1, 1)
 

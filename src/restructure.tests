@@ -1,0 +1,59 @@
+import ./helpers { printed }
+import ./shift { Action, Shift }
+import ./text_reader
+
+// Edits the first sheet, S, whose statements are given with semicolons between them.
+fn edited(statements: Str, action: Action, axis: Axis, lines: Str) -> Text {
+  book = text_reader.read("sheet S\n" + statements.replace("; ", "\n"))
+  shift = Shift { action, axis, lines: axis.parse_interval(lines) else panic("they're lines") }
+  printed(edit_lines(book, LineEdit { sheet: 0, shift }))
+    .replace("sheet S\n", "")
+    .replace("\n", "; ")
+}
+
+test "cells move, and a deleted one takes its formula with it" {
+  expect edited("A1 1; A2 =A1; A3 =A2+A1", :delete, :rows, "2") == "A1 1; A2 =#REF!+A1"
+  expect edited("A1 1; B1 =A1", :insert, :columns, "B:C") == "A1 1; D1 =A1"
+}
+
+test "a shared formula whose cells still agree stays in one piece" {
+  expect edited("B1:B9 =A1*$C$9", :delete, :rows, "4:5") == "B1:B7 =A1*$C$7"
+  expect edited("B2:B9 =A2", :insert, :rows, "1") == "B3:B10 =A3"
+  expect edited("B1:B9 =SUM(A$1:A1)", :delete, :rows, "4") == "B1:B8 =SUM(A$1:A1)"
+}
+
+test "a shared formula is split where its cells disagree" {
+  expect edited("B2:B9 =B1+1", :delete, :rows, "4") == "B2:B3 =B1+1; B4 =#REF!+1; B5:B8 =B4+1"
+  expect edited("B2:B9 =B1+1", :insert, :rows, "4") == "B2:B3 =B1+1; B5 =B3+1; B6:B10 =B5+1"
+  expect edited("A9:D10 =A1", :delete, :columns, "A") == "A9:C10 =A1"
+  expect edited("sheet T; A1:B5 =S!A1", :insert, :rows, "3") == "sheet T; A1:B2 =S!A1; A3:B5 =S!A4"
+}
+
+test "each cell whose range draws in gets its own formula" {
+  expect edited("sheet T; A1:A5 =SUM(S!A$1:A1)", :delete, :rows, "2:3")
+    == "sheet T; A1 =SUM(S!A$1:A1); A2 =SUM(S!A$1:A1); A3:A5 =SUM(S!A$1:A1)"
+}
+
+test "separate blocks aren't joined" {
+  expect edited("B1 =A1; B3 =A3", :delete, :rows, "2") == "B1 =A1; B2 =A2"
+}
+
+test "named areas follow their cells" {
+  expect edited(
+    "name One = S!A2; name Many = S!A1:B3; name Far = T!A2; sheet T",
+    :delete,
+    :rows,
+    "2",
+  ) == "name One = #REF!; name Many = S!$A$1:$B$2; name Far = T!$A$2; sheet T"
+}
+
+test "a block that fills the sheet isn't visited cell by cell" {
+  expect edited("A2:XFD1048576 =A1", :delete, :rows, "10")
+    == "A2:XFD9 =A1; A10:XFD10 =#REF!; A11:XFD1048575 =A10"
+}
+
+test "an insertion can't push a cell off the sheet" {
+  expect edited("A1048575 1", :insert, :rows, "1") == "A1048576 1"
+  expect edited("A1048575 1", :insert, :rows, "1:2") fails NoRoom { .. }
+  expect edited("XFC1:XFD1 =1", :insert, :columns, "XFD") fails NoRoom { .. }
+}
