@@ -1,13 +1,21 @@
 // Structural edits of a whole workbook.
 import ./following { Host, LineEdit }
-import ./grid { Area, Axis }
-import ./splitting
-import ./workbook { Block, Content, NamedArea, Sheet, Workbook }
+import ./formula { Token }
+import ./grid { Area, Axis, Interval }
+import ./splitting { Stretch }
+import ./workbook { Block, NamedArea, Sheet, Workbook }
+
+// Cells that share a formula and lost the same things. The `lost` tokens are from the workbook
+// before the edit, where the first of these cells was `old_host`. The rest is from after it.
+pub data Loss { sheet: Size, area: Area, tokens: List<Token>, old_host: Area, lost: List<Token> }
+
+// `names_lost` says of each named area whether it lost any cells.
+pub data Outcome { book: Workbook, names_lost: List<Bool> = [], losses: List<Loss> = [] }
 
 // An insertion was refused, since it would push some of this block off the sheet.
 pub data NoRoom { block: Area }
 
-pub fn edit_lines(book: Workbook, change: LineEdit) -> Workbook {
+pub fn edit_lines(book: Workbook, change: LineEdit) -> Outcome {
   require change.sheet < book.sheets.size
 
   shift = change.shift
@@ -17,37 +25,36 @@ pub fn edit_lines(book: Workbook, change: LineEdit) -> Workbook {
     }
   }
 
-  var edited = Workbook { strings: book.strings, names: [], sheets: [] }
-  for named in book.names { edited.names.push(follow_name(change, named)) }
+  var outcome = Outcome { book: Workbook { strings: book.strings, names: [], sheets: [] } }
+  for named in book.names { outcome.add_name(change, named) }
   for position, sheet in book.sheets {
     var blocks = List<Block>()
-    for block in sheet.blocks { add_pieces(edit blocks, change, position, block) }
+    for block in sheet.blocks {
+      lines = block.area.along(shift.axis)
+      stretches = splitting.stretches(change, position, lines, block.content.tokens())
+      outcome.add_losses(position, block, stretches, shift.axis)
+      add_pieces(edit blocks, block, stretches, shift.axis)
+    }
+
     blocks.sort_by_int(block => workbook.reading_order(block.area))
-    edited.sheets.push(Sheet { name: sheet.name, blocks })
+    outcome.book.sheets.push(Sheet { name: sheet.name, blocks })
   }
 
-  edited
+  outcome
 }
 
-// A named area is fixed and names its sheet, so any host that survives the edit gives the same
-// result.
-fn name_host(change: LineEdit) -> Host { Host { sheet: change.sheet + 1, line: 1 } }
-
-fn follow_name(change: LineEdit, named: NamedArea) -> NamedArea {
-  target = named.target else return named
-  NamedArea { name: named.name, target: change.follow(target, name_host(change)) }
+fn Outcome.add_name(edit self, change: LineEdit, named: NamedArea) {
+  // The target is fixed and names its sheet, so any host will do that's not on the edited sheet.
+  host = Host { sheet: change.sheet + 1, line: 1 }
+  target = if named.target is some(before) { change.follow(before, host) } else { none }
+  @book.names.push(NamedArea { name: named.name, target })
+  @names_lost.push(named.target is some(was) and change.takes_from(was, host))
 }
 
 // Adds what becomes of a block. It's split only where its cells disagree, or new lines part them.
-fn add_pieces(edit blocks: List<Block>, change: LineEdit, sheet: Size, block: Block) {
-  axis = change.shift.axis
+fn add_pieces(edit blocks: List<Block>, block: Block, take stretches: List<Stretch>, axis: Axis) {
   first_piece = blocks.size
-  for stretch in take splitting.stretches(
-    change,
-    sheet,
-    block.area.along(axis),
-    block.content.tokens(),
-  ) {
+  for stretch in take stretches {
     area = block.area.replacing(axis, stretch.now)
     piece = Block { area, content: block.content.with_tokens(stretch.tokens) }
     if edit blocks[first_piece..].last() is some(last)
@@ -60,9 +67,34 @@ fn add_pieces(edit blocks: List<Block>, change: LineEdit, sheet: Size, block: Bl
   }
 }
 
+fn Outcome.add_losses(edit self, sheet: Size, block: Block, stretches: [Stretch], axis: Axis) {
+  first_loss = @losses.size
+  for stretch in stretches {
+    lost = @lost_tokens(block.content.tokens(), stretch.lost)
+    if lost.is_empty() { continue }
+
+    area = block.area.replacing(axis, stretch.now)
+    if edit @losses[first_loss..].last() is some(last)
+        and last.tokens == stretch.tokens
+        and last.lost == lost
+        and joined(last.area, area, axis) is some(both) {
+      last.area = both
+    } else {
+      old_host = block.area.replacing(axis, stretch.was).top_left()
+      @losses.push(Loss { sheet, area, tokens: stretch.tokens, old_host, lost })
+    }
+  }
+}
+
+// Returns the references at these positions, and then the names that lost cells.
+fn Outcome.lost_tokens(self, tokens: [Token], references: [Size]) -> List<Token> {
+  references.map(at => tokens[at])
+    + tokens.filter(token => token is :name(name) and @names_lost[name])
+}
+
 // Returns two pieces of one block as a single area, if the second begins where the first ends.
 fn joined(first: Area, second: Area, axis: Axis) -> Area? {
   (before, after) = (first.along(axis), second.along(axis))
   if before.last + 1 != after.first { return none }
-  first.replacing(axis, grid.Interval { first: before.first, last: after.last })
+  first.replacing(axis, Interval { first: before.first, last: after.last })
 }

@@ -6,7 +6,7 @@ import ./text_reader
 fn edited(statements: Str, action: Action, axis: Axis, lines: Str) -> Text {
   book = text_reader.read("sheet S\n" + statements.replace("; ", "\n"))
   shift = Shift { action, axis, lines: axis.parse_interval(lines) else panic("they're lines") }
-  printed(edit_lines(book, LineEdit { sheet: 0, shift }))
+  printed(edit_lines(book, LineEdit { sheet: 0, shift }).book)
     .replace("sheet S\n", "")
     .replace("\n", "; ")
 }

@@ -1,0 +1,39 @@
+import ./following { LineEdit }
+import ./grid { Axis }
+import ./shift { Action, Shift }
+import ./text_reader
+
+// Edits the rows of the first sheet, S, whose statements are given with semicolons between them.
+fn listed(statements: Str, action: Action, rows: Str) -> List<Text> {
+  book = text_reader.read("sheet S\n" + statements.replace("; ", "\n"))
+  lines = Axis.rows.parse_interval(rows) else panic("they're rows")
+  change = LineEdit { sheet: 0, shift: Shift { action, axis: :rows, lines } }
+  var output = List<Text>()
+  print(book, restructure.edit_lines(book, change), line => output.push(line))
+  output
+}
+
+test "a formula is listed at its new place, with each thing that it lost" {
+  expect listed("B9 =A2*A2+SUM(A1:A3)+A4", :delete, "2")
+    == ["S!B8 lost cells of A2 and A1:A3, now =#REF!*#REF!+SUM(A1:A2)+A3"]
+}
+
+test "only the cells of a block that lost something are listed" {
+  expect listed("B1:B9 =SUM(A$1:A1)", :delete, "4")
+    == ["S!B4:B8 lost cells of A$1:A5, now =SUM(A$1:A4)"]
+  expect listed("B1:B9 =$A$4", :delete, "4") == ["S!B1:B8 lost cells of $A$4, now =#REF!"]
+}
+
+test "a loss is traced through a named area" {
+  expect listed("name Rate = S!A2; name Kept = S!A3; B1 =Rate; C1 =Kept", :delete, "2")
+    == ["name Rate lost cells of S!$A$2, now #REF!", "S!B1 lost cells of Rate, now =Rate"]
+}
+
+test "an earlier loss, a deleted formula and a move aren't listed" {
+  expect listed("name Old = #REF!; A1 =#REF!+Old; B2 =A2; B3 =A3", :delete, "2").is_empty()
+  expect listed("A1 =SUM(B:B,B1:B9)", :insert, "2").is_empty()
+}
+
+test "a reference that's pushed off the sheet is listed" {
+  expect listed("A1 =B1048576", :insert, "2") == ["S!A1 lost cells of B1048576, now =#REF!"]
+}
