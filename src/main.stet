@@ -4,14 +4,25 @@ import io
 import system
 import ./file_reader
 import ./file_writer
+import ./following { LineEdit }
+import ./grid { Axis }
+import ./report
+import ./restructure { NoRoom, Outcome }
+import ./shift { Action, Shift }
 import ./text_printer
 import ./text_reader
+import ./words
 import ./workbook { Workbook }
 
 // Builds, prints and restructures binary workbooks.
 type Command =
-  | build(text: cli.File, Output)        // make a workbook from text
-  | print(book: cli.File, PrintOptions)  // print a workbook as text
+  | build(text: cli.File, Output)                                 // make a workbook from text
+  | print(book: cli.File, PrintOptions)                           // print a workbook as text
+  | insert_rows(book: cli.File, sheet: Text, rows: Text, Output)  // make empty rows at 3 or 3:5
+  | delete_rows(book: cli.File, sheet: Text, rows: Text, Output)  // delete rows, such as 3 or 3:5
+  // make empty ones at B or B:D
+  | insert_columns(book: cli.File, sheet: Text, columns: Text, Output)
+  | delete_columns(book: cli.File, sheet: Text, columns: Text, Output)  // delete B or B:D
 
 data Output {
   out: cli.File,  // where to write the new workbook
@@ -53,7 +64,50 @@ fn run(command: Command) {
         line => text_printer.print(book, if options.cells { :cells } else { :blocks }, line)
       )
     }
+    :insert_rows(file, sheet, rows, output) =>
+      edit_lines(file, sheet, parse_shift(:insert, :rows, rows), output.out.path())
+    :delete_rows(file, sheet, rows, output) =>
+      edit_lines(file, sheet, parse_shift(:delete, :rows, rows), output.out.path())
+    :insert_columns(file, sheet, columns, output) =>
+      edit_lines(file, sheet, parse_shift(:insert, :columns, columns), output.out.path())
+    :delete_columns(file, sheet, columns, output) =>
+      edit_lines(file, sheet, parse_shift(:delete, :columns, columns), output.out.path())
   }
+}
+
+fn parse_shift(action: Action, axis: Axis, text: Str) -> Shift {
+  lines = axis.parse_interval(text) else {
+    message =
+      "expected a {axis.noun} or a range of them, within {axis.label(1)}:{axis.label(axis.size)}"
+    fail Failure { stage: :cannot_start, message }
+  }
+
+  Shift { action, axis, lines }
+}
+
+fn edit_lines(file: cli.File, sheet: Str, shift: Shift, out: Path) {
+  edit_file(file, out, book => {
+    restructure.edit_lines(book, LineEdit {
+      sheet: find_sheet(book, sheet),
+      shift,
+    }) catch NoRoom(e) {
+      fail Failure { stage: :refused, message: "this would push cells of {e.block} off the sheet" }
+    }
+  })
+}
+
+fn find_sheet(book: Workbook, name: Str) -> Size {
+  book.find_sheet(name) else fail Failure {
+    stage: :refused,
+    message: "there's no sheet named {words.sheet_label(name)}",
+  }
+}
+
+fn edit_file(file: cli.File, out: Path, change: fn(Workbook) -> Outcome fails Failure) {
+  book = load(file)
+  outcome = change(book)
+  save(outcome.book, out, file.path())
+  print_lines(line => report.print(book, outcome, line))
 }
 
 fn read_bytes(file: cli.File) -> List<u8> {

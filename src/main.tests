@@ -60,3 +60,49 @@ test "the input can't be the output" with scenarios {
 test "whatever fails, a build is written whole or not at all" with scenarios {
   with_orders(() => check_all_or_nothing("build orders.txt -o new", reads: ["print new"]))
 }
+
+test "deleting a row writes a new file, lists the losses and leaves the input alone"
+    with scenarios {
+  with_orders(() => {
+    before = read_file_bytes("orders.rbk")
+    expect run_command("delete-rows orders.rbk orders 3 -o new")
+      == CommandResult { stdout: "Orders!C4 lost cells of C2:C4, now =SUM(C2:C3)\n" }
+    expect run_command("print new").stdout.contains("B2 4\nC2:C3 =B2*(1+Rate)\nB3 10\n")
+    expect run_command("delete-rows orders.rbk Orders 3 -o orders.rbk").exit_code == 2
+    expect read_file_bytes("orders.rbk") == before
+  })
+}
+
+test "deleting what was just inserted gives back the same file" with scenarios {
+  (lines, range) = each(("rows", "1:2"), ("columns", "B:D"))
+  sheet = each("Orders", "Setup")
+  with_orders(() => {
+    expect run_command("insert-{lines} orders.rbk {sheet} {range} -o wider") == CommandResult {}
+    expect read_file_bytes("wider") != read_file_bytes("orders.rbk")
+    expect run_command("delete-{lines} wider {sheet} {range} -o back") == CommandResult {}
+    expect read_file_bytes("back") == read_file_bytes("orders.rbk")
+  })
+}
+
+test "an edit that can't be made is refused, and nothing is written" with scenarios {
+  with_orders(() => {
+    expect run_command("delete-rows orders.rbk Sales 1 -o new")
+      == failure(1, "there's no sheet named Sales")
+    expect run_command("insert-columns orders.rbk Setup A:XFC -o new")
+      == failure(1, "this would push cells of B1 off the sheet")
+    expect run_command("delete-rows orders.rbk Setup 0 -o new")
+      == failure(2, "expected a row or a range of them, within 1:1048576")
+    expect run_command("delete-columns orders.rbk Setup 2 -o new")
+      == failure(2, "expected a column or a range of them, within A:XFD")
+    expect read_file_bytes("new") is none
+  })
+}
+
+test "whatever fails, an edit replaces an older output whole or not at all" with scenarios {
+  with_orders(() => {
+    expect run_command("build orders.txt -o new") == CommandResult {}
+    check_all_or_nothing("delete-rows orders.rbk Orders 3 -o new", reads: [
+      "print new", "print orders.rbk",
+    ])
+  })
+}

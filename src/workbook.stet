@@ -21,6 +21,11 @@ pub data NamedArea { name: Text, target: Reference? }
 
 pub data Workbook { strings: List<Text>, names: List<NamedArea>, sheets: List<Sheet> }
 
+pub fn Workbook.find_sheet(self, name: Str) -> Size? {
+  key = words.key(name)
+  @sheets.find_where(sheet => words.key(sheet.name) == key)
+}
+
 // A constant has none.
 pub fn Content.tokens(self) -> [Token] {
   match self {
