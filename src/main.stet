@@ -8,6 +8,7 @@ import ./following { LineEdit }
 import ./grid { Axis }
 import ./report
 import ./restructure { NoRoom, Outcome }
+import ./sheet_edits
 import ./shift { Action, Shift }
 import ./text_printer
 import ./text_reader
@@ -23,8 +24,15 @@ type Command =
   // make empty ones at B or B:D
   | insert_columns(book: cli.File, sheet: Text, columns: Text, Output)
   | delete_columns(book: cli.File, sheet: Text, columns: Text, Output)  // delete B or B:D
+  | insert_sheet(book: cli.File, name: Text, InsertSheetOptions)        // add an empty sheet
+  | delete_sheet(book: cli.File, sheet: Text, Output)                   // delete a sheet
 
 data Output {
+  out: cli.File,  // where to write the new workbook
+}
+
+data InsertSheetOptions {
+  before: Text?,  // the sheet that comes after it, if it's not to be the last
   out: cli.File,  // where to write the new workbook
 }
 
@@ -34,6 +42,7 @@ data PrintOptions {
 
 Command is cli.Cli
 Output is cli.Cli { out as "-o --out FILE" }
+InsertSheetOptions is cli.Cli { before as "--before SHEET", out as "-o --out FILE" }
 
 table Stage    | exit_code: u8 {
   refused      | 1
@@ -72,6 +81,13 @@ fn run(command: Command) {
       edit_lines(file, sheet, parse_shift(:insert, :columns, columns), output.out.path())
     :delete_columns(file, sheet, columns, output) =>
       edit_lines(file, sheet, parse_shift(:delete, :columns, columns), output.out.path())
+    :insert_sheet(file, name, options) =>
+      edit_file(file, options.out.path(), book => insert_sheet(book, name, options.before))
+    :delete_sheet(file, sheet, output) => edit_file(
+      file,
+      output.out.path(),
+      book => sheet_edits.delete_sheet(book, find_sheet(book, sheet)),
+    )
   }
 }
 
@@ -94,6 +110,18 @@ fn edit_lines(file: cli.File, sheet: Str, shift: Shift, out: Path) {
       fail Failure { stage: :refused, message: "this would push cells of {e.block} off the sheet" }
     }
   })
+}
+
+fn insert_sheet(book: Workbook, name: Str, before: Text?) -> Outcome {
+  position = if before is some(next) { find_sheet(book, next) } else { book.sheets.size }
+  sheet_edits.insert_sheet(book, position, name) catch e {
+    message: Text = match e {
+      :empty_name => "a sheet's name can't be empty"
+      :name_taken => "there's already a sheet named {words.sheet_label(name)}"
+    }
+
+    fail Failure { stage: :refused, message }
+  }
 }
 
 fn find_sheet(book: Workbook, name: Str) -> Size {

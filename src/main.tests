@@ -106,3 +106,19 @@ test "whatever fails, an edit replaces an older output whole or not at all" with
     ])
   })
 }
+
+test "sheets are inserted and deleted" with scenarios {
+  with_orders(() => {
+    expect run_command("insert-sheet orders.rbk 2027 --before Setup -o a") == CommandResult {}
+    expect run_command("insert-sheet a Last -o b") == CommandResult {}
+    expect run_command("print b").stdout
+      == orders.replace("sheet Setup", "sheet '2027'\nsheet Setup") + "sheet Last\n"
+    expect run_command("insert-sheet b last -o c")
+      == failure(1, "there's already a sheet named last")
+    expect run_command("delete-sheet b Setup -o c").stdout.lines() == [
+      "name Rate lost cells of Setup!$B$1, now #REF!",
+      "Orders!C2:C4 lost cells of Rate, now =B2*(1+Rate)",
+    ]
+    expect read_file_bytes("c") is some(file) and not file.contains("Tax")
+  })
+}

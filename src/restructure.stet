@@ -1,4 +1,4 @@
-// Structural edits of a whole workbook.
+// Inserts and deletes rows and columns, and keeps track of what each formula lost.
 import ./following { Host, LineEdit }
 import ./formula { Token }
 import ./grid { Area, Axis, Interval }
@@ -69,8 +69,9 @@ fn add_pieces(edit blocks: List<Block>, block: Block, take stretches: List<Stret
 
 fn Outcome.add_losses(edit self, sheet: Size, block: Block, stretches: [Stretch], axis: Axis) {
   first_loss = @losses.size
+  before = block.content.tokens()
   for stretch in stretches {
-    lost = @lost_tokens(block.content.tokens(), stretch.lost)
+    lost = stretch.lost.map(at => before[at]) + @lost_names_in(before)
     if lost.is_empty() { continue }
 
     area = block.area.replacing(axis, stretch.now)
@@ -86,10 +87,9 @@ fn Outcome.add_losses(edit self, sheet: Size, block: Block, stretches: [Stretch]
   }
 }
 
-// Returns the references at these positions, and then the names that lost cells.
-fn Outcome.lost_tokens(self, tokens: [Token], references: [Size]) -> List<Token> {
-  references.map(at => tokens[at])
-    + tokens.filter(token => token is :name(name) and @names_lost[name])
+// Returns the tokens that use a named area which lost cells.
+pub fn Outcome.lost_names_in(self, tokens: [Token]) -> List<Token> {
+  tokens.filter(token => token is :name(name) and @names_lost[name])
 }
 
 // Returns two pieces of one block as a single area, if the second begins where the first ends.

@@ -1,0 +1,47 @@
+import ./helpers { printed }
+import ./report
+import ./text_reader
+
+const linked = """
+  name First = A!$A$1
+  name Second = B!$A:$B
+  sheet A
+  A1 =B!A1+C!A1+A2
+  sheet B
+  A1 =A!A1+B!A2
+  sheet C
+  A1:B9 =SUM(B!B2:C3,Second,First,C!$D$1)
+  """
+
+test "a sheet can be inserted anywhere, and no formula changes" {
+  position = each(0..=3)
+  outcome = insert_sheet(text_reader.read(linked), position, "New")
+  expect outcome.book.sheets[position].name == "New"
+  expect printed(outcome.book).replace("\nsheet New", "") == linked
+  expect outcome.losses.is_empty() and not outcome.names_lost.has(true)
+}
+
+test "references to a deleted sheet become errors, and the rest keep their sheets" {
+  book = text_reader.read(linked)
+  outcome = delete_sheet(book, 1)
+  expect printed(outcome.book) == """
+    name First = A!$A$1
+    name Second = #REF!
+    sheet A
+    A1 =#REF!+C!A1+A2
+    sheet C
+    A1:B9 =SUM(#REF!,Second,First,C!$D$1)
+    """
+
+  var listed = List<Text>()
+  report.print(book, outcome, line => listed.push(line))
+  expect listed == [
+    "name Second lost cells of B!$A:$B, now #REF!",
+    "A!A1 lost cells of B!A1, now =#REF!+C!A1+A2",
+    "C!A1:B9 lost cells of B!B2:C3 and Second, now =SUM(#REF!,Second,First,C!$D$1)",
+  ]
+}
+
+expect printed(delete_sheet(text_reader.read("name N = S!A1\nsheet S"), 0).book) == "name N = #REF!"
+expect insert_sheet(text_reader.read(linked), 0, "b") fails :name_taken
+expect insert_sheet(text_reader.read(linked), 0, "") fails :empty_name
