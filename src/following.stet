@@ -137,6 +137,18 @@ pub proof fn ends_on_its_own_cells(change: LineEdit, target: Reference, host: Ho
   }
 }
 
+// A reference that has ends along the edit's axis counts as a loss just when a line of it is gone.
+pub proof fn loses_what_is_gone(change: LineEdit, target: Reference, host: Host) {
+  require change.applies_to(target, host), target.along(change.shift.axis) is not none
+
+  spec axis = change.shift.axis
+  claim change.takes_from(target, host) == any line: Line {
+    line <= axis.size
+      and covers(target, axis, host.line, line)
+      and change.moved(target.sheet else host.sheet, line) is none
+  }
+}
+
 // Nothing else about a reference changes: its sheet, its other axis, or where it has a $.
 pub proof fn keeps_its_form(change: LineEdit, target: Reference, host: Host, axis: Axis) {
   require change.applies_to(target, host)
@@ -151,6 +163,7 @@ pub proof fn keeps_its_form(change: LineEdit, target: Reference, host: Host, axi
   }
 }
 
+// The hosts that `agreeing_after` counts do agree.
 pub proof fn a_stretch_agrees(change: LineEdit, target: Reference, host: Host, later: Host) {
   require change.applies_to(target, host), change.applies_to(target, later)
   require later.sheet == host.sheet

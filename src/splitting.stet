@@ -1,7 +1,7 @@
 // Works out what an edit makes of a block, whose cells may no longer agree on one formula.
 import ./following { Host, LineEdit }
 import ./formula { Token }
-import ./grid { Interval, Line }
+import ./grid { Axis, Interval, Line }
 
 // Lines of a block that are still together after the edit, and still agree. `lost` has the
 // positions of the references that lost cells.
@@ -10,8 +10,28 @@ pub data Stretch { was: Interval, now: Interval, tokens: List<Token>, lost: List
 // Returns the stretches that survive, in order. The block is on `lines` of `sheet`, along the
 // edit's axis. Neighboring stretches may turn out to be equal.
 pub fn stretches(change: LineEdit, sheet: Size, lines: Interval, tokens: [Token]) -> List<Stretch> {
+  require lines.last <= change.shift.axis.size
+  require tokens.all(token => fits(token, change.shift.axis, lines))
+
+  // Every line of a stretch has gone to the right place, with the formula and the losses that it
+  // would have had alone.
+  claim every stretch in result { is_right(change, sheet, tokens, stretch) }
+
+  // No line that survives is dropped.
+  claim every line in lines.first..=lines.last {
+    change.moved(sheet, line) is none or result.any(stretch => stretch.was.has(line))
+  }
+
+  claim never panics
+
   var found = List<Stretch>(), next: Int = lines.first
   while next <= lines.last {
+    invariant lines.first <= next
+    invariant every stretch in found { is_right(change, sheet, tokens, stretch) }
+    invariant every line in lines.first..min(next, lines.last + 1) {
+      change.moved(sheet, line) is none or found.any(stretch => stretch.was.has(line))
+    }
+
     host = Host { sheet, line: next }
     if change.moved(sheet, host.line) is some(new_line) {
       more = agreeing_after(change, tokens, host, lines.last - next)
@@ -31,7 +51,40 @@ pub fn stretches(change: LineEdit, sheet: Size, lines: Interval, tokens: [Token]
   found
 }
 
+fn fits(token: Token, axis: Axis, lines: Interval) -> Bool {
+  :reference(target) = token else return true
+  span = target.along(axis) else return true
+  span.fits(lines.first, axis) and span.fits(lines.last, axis)
+}
+
+spec fn is_right(change: LineEdit, sheet: Size, tokens: [Token], stretch: Stretch) -> Bool {
+  stretch.now.size() == stretch.was.size()
+    and stretch.tokens.size == tokens.size
+    and every line in stretch.was.first..=stretch.was.last {
+      change.moved(sheet, line) is some(new_line)
+        and new_line - stretch.now.first == line - stretch.was.first
+        and every at in 0..tokens.size {
+          stretch.tokens[at] == follow_token(change, tokens[at], Host { sheet, line })
+            and stretch.lost.has(at) == loses(change, tokens[at], Host { sheet, line })
+        }
+    }
+}
+
+fn can_follow(change: LineEdit, tokens: [Token], host: Host) -> Bool {
+  tokens.all(token => {
+    :reference(target) = token else return true
+    change.applies_to(target, host)
+  })
+}
+
 fn agreeing_after(change: LineEdit, tokens: [Token], host: Host, limit: Size) -> Size {
+  require can_follow(change, tokens, host)
+
+  claim result <= limit and result <= change.alike_after(host)
+  claim every token in tokens {
+    if token is :reference(target) { result <= change.agreeing_after(target, host) }
+  }
+
   var count = min(limit, change.alike_after(host))
   for token in tokens {
     if token is :reference(target) { count = min(count, change.agreeing_after(target, host)) }
@@ -50,10 +103,21 @@ fn follow_token(change: LineEdit, token: Token, host: Host) -> Token {
 }
 
 fn lost_references(change: LineEdit, tokens: [Token], host: Host) -> List<Size> {
+  require can_follow(change, tokens, host)
+
+  claim every at in 0..tokens.size { result.has(at) == loses(change, tokens[at], host) }
+
   var lost = List<Size>()
   for at, token in tokens {
-    if token is :reference(target) and change.takes_from(target, host) { lost.push(at) }
+    invariant every earlier in lost { earlier < at }
+    invariant every earlier in 0..at { lost.has(earlier) == loses(change, tokens[earlier], host) }
+
+    if loses(change, token, host) { lost.push(at) }
   }
 
   lost
+}
+
+fn loses(change: LineEdit, token: Token, host: Host) -> Bool {
+  token is :reference(target) and change.takes_from(target, host)
 }
