@@ -39,6 +39,27 @@ fn SheetEdit.follow(self, target: Reference) -> Reference? {
   Reference { ..target, sheet: try @moved(sheet) }
 }
 
+// In any list of sheets, a renumbered reference finds the sheet that it found before. It's lost
+// only if that's the deleted one, and its cells never change.
+pub proof fn finds_the_same_sheet(sheets: [Int], at: Size, added: Int, target: Reference) {
+  require at <= sheets.size
+  require target.sheet is some(named) and named < sheets.size
+
+  spec sheet = target.sheet else 0
+  claim SheetEdit.insert(at).follow(target) is some(after)
+    and after.sheet is some(now)
+    and (sheets[..at] + [added] + sheets[at..])[now] == sheets[sheet]
+    and after.rows == target.rows
+    and after.columns == target.columns
+  claim (SheetEdit.delete(at).follow(target) is none) == (sheet == at)
+  claim if at < sheets.size and SheetEdit.delete(at).follow(target) is some(after) {
+    after.sheet is some(now)
+      and (sheets[..at] + sheets[at + 1..])[now] == sheets[sheet]
+      and after.rows == target.rows
+      and after.columns == target.columns
+  }
+}
+
 fn SheetEdit.follow_token(self, token: Token) -> Token {
   :reference(target) = token else return token
   :reference(@follow(target) else return formula.lost_reference)
