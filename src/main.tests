@@ -65,8 +65,10 @@ test "deleting a row writes a new file, lists the losses and leaves the input al
     with scenarios {
   with_orders(() => {
     before = read_file_bytes("orders.rbk")
-    expect run_command("delete-rows orders.rbk orders 3 -o new")
-      == CommandResult { stdout: "Orders!C4 lost cells of C2:C4, now =SUM(C2:C3)\n" }
+    expect run_command("delete-rows orders.rbk orders 3 -o new") == CommandResult {
+      stdout: "Orders!C4 (moved from C5) lost cells of C2:C4, now =SUM(C2:C3)\n",
+    }
+
     expect run_command("print new").stdout.contains("B2 4\nC2:C3 =B2*(1+Rate)\nB3 10\n")
     expect run_command("delete-rows orders.rbk Orders 3 -o orders.rbk").exit_code == 2
     expect read_file_bytes("orders.rbk") == before

@@ -16,8 +16,14 @@ pub fn print<E>(before: Workbook, outcome: Outcome, print_line: fn(Str) fails E)
 
   for loss in outcome.losses {
     place = "{words.sheet_label(after.sheets[loss.sheet].name)}!{loss.area}"
+    origin = if loss.old_host == loss.area.top_left() {
+      ""
+    } else {
+      " (moved from {loss.old_host})"
+    }
+
     now = formula_printer.spell(after, loss.tokens, loss.area)
-    print_line("{place} lost cells of {what_was_lost(before, loss)}, now ={now}")
+    print_line("{place}{origin} lost cells of {what_was_lost(before, loss)}, now ={now}")
   }
 }
 

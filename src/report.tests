@@ -15,12 +15,12 @@ fn listed(statements: Str, action: Action, rows: Str) -> List<Text> {
 
 test "a formula is listed at its new place, with each thing that it lost" {
   expect listed("B9 =A2*A2+SUM(A1:A3)+A4", :delete, "2")
-    == ["S!B8 lost cells of A2 and A1:A3, now =#REF!*#REF!+SUM(A1:A2)+A3"]
+    == ["S!B8 (moved from B9) lost cells of A2 and A1:A3, now =#REF!*#REF!+SUM(A1:A2)+A3"]
 }
 
 test "only the cells of a block that lost something are listed" {
   expect listed("B1:B9 =SUM(A$1:A1)", :delete, "4")
-    == ["S!B4:B8 lost cells of A$1:A5, now =SUM(A$1:A4)"]
+    == ["S!B4:B8 (moved from B5) lost cells of A$1:A5, now =SUM(A$1:A4)"]
   expect listed("B1:B9 =$A$4", :delete, "4") == ["S!B1:B8 lost cells of $A$4, now =#REF!"]
 }
 
