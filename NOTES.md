@@ -20,3 +20,21 @@
 6. I lose only the cells that I asked to delete. My input file is never changed, and the output is
    written whole or not at all.
 7. A damaged workbook is refused, and is never read as some other workbook.
+
+## Other rules
+- Lines inserted strictly inside a range widen it. Those at its first line or after its last don't.
+- New lines are empty, even in the middle of a block, which they part in two.
+- The parts of one block are joined again if they touch and agree. Separate blocks never are.
+- An insertion that would push a stored cell off the sheet is refused. A reference to empty cells
+  that are pushed off is treated as if they'd been deleted, and is listed.
+- `A:A` stays as it is when rows change, and is listed when some are deleted. `1:1` is the same for
+  columns.
+- A range that's down to one cell prints as that cell, if both its ends have the same `$` signs. A
+  range's ends keep the order that they were written in.
+- A named area whose cells are all deleted stays, as `#REF!`, and formulas keep using its name.
+- A deleted formula isn't listed. Nor is one that merely depends on a listed formula.
+- The last sheet can be deleted, which leaves a workbook with none.
+- An existing output file is replaced, unless it's the input. The losses are listed after it's saved.
+- A string that nothing uses any more is left out of the new file.
+- A function's name is stored with a to z in capitals. Neither it nor its arguments are checked.
+- There are no array constants, empty arguments, or union and intersection operators.
