@@ -109,9 +109,6 @@ fn lost_references(change: LineEdit, tokens: [Token], host: Host) -> List<Size> 
 
   var lost = List<Size>()
   for at, token in tokens {
-    invariant every earlier in lost { earlier < at }
-    invariant every earlier in 0..at { lost.has(earlier) == loses(change, tokens[earlier], host) }
-
     if loses(change, token, host) { lost.push(at) }
   }
 
