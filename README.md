@@ -46,8 +46,9 @@ refused, with 2 for a bad command line or a file that can't be read, and with 3 
 - The function that saves a workbook does so only after finding that the output isn't the input.
 
 ## What's only tested
-- Applying those steps to a whole workbook, joining the stretches that agree, named areas and the
-  list of losses. Row and column edits are compared with a cell-by-cell model on 5,000 workbooks.
+- Applying those steps to a whole workbook: writing `#REF!` for a lost reference, joining the
+  stretches that agree, named areas and the list of losses. Row and column edits are compared with a
+  cell-by-cell model on 5,000 workbooks.
 - Printed formulas read back the same, and have no spare parentheses: for nestings of any three
   operators, and for generated formulas.
 - Both formats, files that are damaged or forged, and saving through a crash or a failing disk.
