@@ -31,7 +31,7 @@ expect "$code" 1
 "$PROGRAM" insert-columns tall S A -o wider
 "$PROGRAM" delete-columns wider S B -o narrower > losses
 expect "$(wc -l < losses)" 1048576
-expect "$(sed -n 2p losses)" 'S!C1:XFC1048575 lost cells of $B1, now =#REF!'
+expect "$(sed -n 2p losses)" 'S!C1:XFC1048575 (moved from D1) lost cells of $B1, now =#REF!'
 
 # One shared formula has to be split a million ways.
 printf 'sheet S\nsheet T\nA1:A1048576 =SUM(S!A$1:A1)\n' > running.txt
