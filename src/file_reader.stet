@@ -30,6 +30,11 @@ data DirectoryEntry { name: Text, offset: u64, size: u64 }
 data Known { sheets: Size, names: Size, can_be_called: List<Bool> }
 
 pub fn decode(file: [u8]) -> Workbook {
+  // Nothing is read from a file whose checksum is wrong.
+  claim if succeeds {
+    file.le32(file.size - 4) == crc.crc32(0, file[..file.size - 4])
+  }
+
   if not file.starts_with(file_layout.magic) { fail Unreadable.not_a_workbook }
   if file.le16(file_layout.magic.size) is some(version) and version != file_layout.version {
     fail Unreadable.unknown_version
@@ -91,6 +96,13 @@ fn read_named_area(edit input: Cursor, known: Known) -> NamedArea {
 }
 
 fn read_sheet(edit input: Cursor, entry: DirectoryEntry, known: Known) -> Sheet {
+  // The sheet is where the directory says it is, and has the size and the name that it gives.
+  claim if succeeds {
+    entry.offset == (old input).position()
+      and entry.offset + entry.size == input.position()
+      and result.name == entry.name
+  }
+
   if entry.name.is_empty() { fail Unreadable.bad_name }
   start = input.position()
   if entry.offset != u64(start) { fail Unreadable.bad_directory }
