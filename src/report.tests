@@ -37,3 +37,18 @@ test "an earlier loss, a deleted formula and a move aren't listed" {
 test "a reference that's pushed off the sheet is listed" {
   expect listed("A1 =B1048576", :insert, "2") == ["S!A1 lost cells of B1048576, now =#REF!"]
 }
+
+test "neighbors that still share a formula are listed apart if they lost different references" {
+  expect listed("C1:C9 =SUM(A$1:A1,B1:B$20)", :delete, "4") == [
+    "S!C1:C3 lost cells of B1:B$20, now =SUM(A$1:A1,B1:B$19)",
+    "S!C4:C8 (moved from C5) lost cells of A$1:A5, now =SUM(A$1:A4,B4:B$19)",
+  ]
+}
+
+test "neighbors that lost the same reference are listed apart if their formulas differ" {
+  expect listed("B2:B6 =$A$4+A1", :delete, "4") == [
+    "S!B2:B3 lost cells of $A$4, now =#REF!+A1",
+    "S!B4 (moved from B5) lost cells of $A$4 and A4, now =#REF!+#REF!",
+    "S!B5 (moved from B6) lost cells of $A$4, now =#REF!+A4",
+  ]
+}

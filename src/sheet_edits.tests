@@ -42,6 +42,12 @@ test "references to a deleted sheet become errors, and the rest keep their sheet
   ]
 }
 
+test "a named area that was already lost isn't listed again, and nor is a formula that uses it" {
+  book = text_reader.read("name Old = #REF!\nsheet S\nA1 =Old+#REF!\nsheet T")
+  outcome = if each(true, false) { delete_sheet(book, 1) } else { insert_sheet(book, 0, "New") }
+  expect outcome.names_lost == [false] and outcome.losses.is_empty()
+}
+
 expect printed(delete_sheet(text_reader.read("name N = S!A1\nsheet S"), 0).book) == "name N = #REF!"
 expect insert_sheet(text_reader.read(linked), 0, "b") fails :name_taken
 expect insert_sheet(text_reader.read(linked), 0, "") fails :empty_name
