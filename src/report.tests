@@ -52,3 +52,8 @@ test "neighbors that lost the same reference are listed apart if their formulas 
     "S!B5 (moved from B6) lost cells of $A$4, now =#REF!+A4",
   ]
 }
+
+test "separate blocks are listed apart, even if they agree" {
+  expect listed("B1:C1 =$A$4; B2 =$A$4", :delete, "4")
+    == ["S!B1:C1 lost cells of $A$4, now =#REF!", "S!B2 lost cells of $A$4, now =#REF!"]
+}

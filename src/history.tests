@@ -1,0 +1,348 @@
+// Compares a series of edits, of every kind, with a slow model in which nothing is ever rewritten.
+// Each sheet, row and column has an id for life, and a reference holds the ids at its ends. An edit
+// only changes the lists of ids, and an address is found by searching them. Pairs are (row,
+// column).
+//
+// It stays near the top left of the sheets. model.tests covers their far edges.
+import random { Rng }
+import ./file_reader
+import ./file_writer
+import ./following { LineEdit }
+import ./grid { Axis, Interval }
+import ./helpers { printed }
+import ./report
+import ./restructure { Outcome }
+import ./sheet_edits
+import ./shift { Shift }
+import ./text_reader
+import ./workbook { Workbook }
+
+const edits_in_a_series = 6
+const names = ["One", "Two"]
+
+data End { id: Int, is_fixed: Bool }
+
+// An axis has two ends, or none for whole rows or columns.
+data Range { sheet: Int, names_sheet: Bool, ends: [List<End>; 2] }
+
+type Operand = range(Range) | name(Size) | lost
+
+// A cell with no operands holds a constant.
+data Cell { sheet: Int, ids: [Int; 2], constant: Int, operands: List<Operand> }
+
+// `lines` has each sheet's rows and columns, by the sheet's id, and `order` has the sheets that
+// exist.
+data Model {
+  order: List<Int> = [],
+  lines: List<[List<Int>; 2]> = [],
+  next_id: Int = 100,
+  targets: List<Operand> = [],
+  cells: List<Cell> = [],
+}
+
+type Edit =
+  | lines(is_insert: Bool, sheet: Size, axis: Size, at: Size, count: Size)
+  | insert_sheet(Size)
+  | delete_sheet(Size)
+
+// Until the first edit, a line's id is its position.
+fn Model.add_sheet(edit self, position: Size) {
+  @order.insert(position, @lines.size)
+  @lines.push([List.filled_by(40, at => at), List.filled_by(40, at => at)])
+}
+
+fn Model.line(self, sheet: Int, axis: Int, id: Int) -> Int {
+  (@lines[sheet][axis].find(id) else panic("the line exists")) + 1
+}
+
+fn Model.label(self, sheet: Int, axis: Int, id: Int) -> Text {
+  Axis.all[axis].label(@line(sheet, axis, id))
+}
+
+fn Model.address(self, cell: Cell) -> Text {
+  @label(cell.sheet, 1, cell.ids[1]) + @label(cell.sheet, 0, cell.ids[0])
+}
+
+fn Model.spell(self, operand: Operand) -> Text {
+  match operand {
+    :lost => "#REF!"
+    :name(name) => names[name]
+    :range(range) => {
+      var corners: List<Text> = ["", ""]
+      for axis in [1, 0] {
+        for at, end in range.ends[axis] {
+          corners[at] += (if end.is_fixed { "$" } else { "" }) + @label(range.sheet, axis, end.id)
+        }
+      }
+
+      if range.ends.all(ends => not ends.is_empty()) { corners.dedup() }
+      (if range.names_sheet { "Tab_{range.sheet}!" } else { "" }) + corners.join(":")
+    }
+  }
+}
+
+fn Model.content(self, cell: Cell) -> Text {
+  if cell.operands.is_empty() { return "{cell.constant}" }
+  "=F({cell.operands.map(operand => @spell(operand)).join(",")})"
+}
+
+// Returns a cell's operands with lines and offsets for ids, so it's equal for cells that could
+// share.
+fn Model.shared_form(self, cell: Cell) -> List<Operand> {
+  var operands = cell.operands
+  for edit operand in operands {
+    if edit operand is :range(range) {
+      for axis in 0..2 {
+        host = @line(cell.sheet, axis, cell.ids[axis])
+        for edit end in range.ends[axis] {
+          end.id = @line(range.sheet, axis, end.id) - if end.is_fixed { 0 } else { host }
+        }
+      }
+    }
+  }
+
+  operands
+}
+
+fn Model.name_lines(self) -> List<Text> {
+  List.filled_by(names.size, name => "name {names[name]} = {@spell(@targets[name])}")
+}
+
+fn random_range(edit rng: Rng, sheet: Int, names_sheet: Bool, is_pinned: Bool) -> Range {
+  var ends = [List<End>(), List<End>()]
+
+  // 0 and 1 leave an axis out, 2 to 4 are single cells and the rest are ranges.
+  shape = rng.below(8)
+  for axis in 0..2 {
+    if shape == axis { continue }
+    for _ in 0..2 {
+      ends[axis].push(End { id: rng.below(7), is_fixed: is_pinned or rng.below(3) == 0 })
+    }
+
+    if 2 <= shape <= 4 { ends[axis][1] = ends[axis][0] }
+  }
+
+  Range { sheet, names_sheet, ends }
+}
+
+fn random_operand(edit rng: Rng, home: Int) -> Operand {
+  match rng.below(8) {
+    0 => :lost
+    1 => :name(rng.below(names.size))
+    2..=4 => :range(random_range(edit rng, rng.below(3), true, false))
+    else => :range(random_range(edit rng, home, false, false))
+  }
+}
+
+// Returns a cell as it would be if it were copied some rows down and some columns across.
+fn Cell.copied(self, by: [Int; 2]) -> Cell {
+  var cell = self
+  for axis in 0..2 {
+    cell.ids[axis] += by[axis]
+    for edit operand in cell.operands {
+      if edit operand is :range(range) {
+        for edit end in range.ends[axis] {
+          if not end.is_fixed { end.id += by[axis] }
+        }
+      }
+    }
+  }
+
+  cell
+}
+
+// Returns a model, and the same workbook as text. Each of three sheets has two blocks, side by
+// side.
+fn random_start(edit rng: Rng) -> (Model, Text) {
+  var model = Model {}
+  for sheet in 0..3 { model.add_sheet(sheet) }
+  for _ in names {
+    model.targets.push(:range(random_range(edit rng, rng.below(3), true, true)))
+  }
+
+  var text = model.name_lines()
+  for sheet in 0..3 {
+    text.push("sheet Tab_{sheet}")
+    for left in [0, 4] {
+      var first = Cell { sheet, ids: [rng.below(4), left], constant: rng.below(99), operands: [] }
+      for _ in 0..rng.below(4) { first.operands.push(random_operand(edit rng, sheet)) }
+
+      (down, across) = (rng.below(5), rng.below(4))
+      last = first.copied([down, across])
+      text.push("{model.address(first)}:{model.address(last)} {model.content(first)}")
+      for row in 0..=down {
+        for column in 0..=across { model.cells.push(first.copied([row, column])) }
+      }
+    }
+  }
+
+  (model, text.join("\n"))
+}
+
+fn random_edit(edit rng: Rng, sheets: Size) -> Edit {
+  kind = rng.below(8)
+  if kind == 0 or sheets == 0 { return :insert_sheet(rng.below(sheets + 1)) }
+  if kind == 1 { return :delete_sheet(rng.below(sheets)) }
+  :lines(kind < 5, rng.below(sheets), rng.below(2), rng.below(8), 1 + rng.below(3))
+}
+
+// This leaves references and cells that use an id which is gone.
+fn Model.change_ids(edit self, change: Edit) {
+  match change {
+    :insert_sheet(position) => @add_sheet(position)
+    :delete_sheet(position) => _ = @order.remove(position)
+    :lines(is_insert, sheet, axis, at, count) => for _ in 0..count {
+      @next_id += 1
+      edit lines = @lines[@order[sheet]][axis]
+      if is_insert { lines.insert(at, @next_id) } else { _ = lines.remove(at) }
+    }
+  }
+}
+
+// Returns what's left of an operand in a later model, and whether it lost any cells.
+fn Model.left_of(self, operand: Operand, after: Model) -> (Operand, Bool) {
+  if operand is :name(name) { return (operand, @left_of(@targets[name], after).1) }
+  :range(range) = operand else return (operand, false)
+  if not after.order.has(range.sheet) { return (:lost, true) }
+
+  var left = range, has_lost = false
+  for axis in 0..2 {
+    (was, now) = (@lines[range.sheet][axis], after.lines[range.sheet][axis])
+    [one, other] = range.ends[axis] else {
+      if now.size < was.size { has_lost = true }
+      continue
+    }
+
+    [some(from), some(to)] = [was.find(one.id), was.find(other.id)] else panic("its ends exist")
+    covered = if from <= to { copy was[from..=to] } else { was[to..=from].reversed() }
+    kept = covered.filter(id => now.has(id))
+    if kept.is_empty() { return (:lost, true) }
+    if kept.size < covered.size { has_lost = true }
+    left.ends[axis] = [End { ..one, id: kept[0] }, End { ..other, id: kept[kept.size - 1] }]
+  }
+
+  (:range(left), has_lost)
+}
+
+// What the report says of a cell if its line begins there, and which of its operands lost cells.
+data Listed { rest_of_line: Text, lost: List<Bool>, shared_form: List<Operand> }
+
+// `cells` has each cell that lost something, by its sheet and its new address.
+data Losses { names: List<Text> = [], cells: Map<Text, Listed> = Map() }
+
+fn Model.apply(edit self, change: Edit) -> Losses {
+  before = copy self
+  @change_ids(change)
+
+  var losses = Losses {}
+  for name, target in before.targets {
+    (left, has_lost) = before.left_of(target, self)
+    @targets[name] = left
+    if has_lost {
+      losses.names.push(
+        "name {names[name]} lost cells of {before.spell(target)}, now {@spell(left)}"
+      )
+    }
+  }
+
+  @cells.clear()
+  for was in before.cells {
+    if not @order.has(was.sheet) { continue }
+    if [0, 1].any(axis => not @lines[was.sheet][axis].has(was.ids[axis])) { continue }
+    fates = was.operands.map(operand => before.left_of(operand, self))
+    now = Cell { ..was, operands: fates.map(fate => fate.0) }
+    @cells.push(now)
+
+    // References come before names, and nothing is said twice.
+    var lost = List<Text>()
+    for operand in was.operands.sorted_by(each => each is :name(_)) {
+      if before.left_of(operand, self).1 { _ = lost.push_unique(before.spell(operand)) }
+    }
+
+    if lost.is_empty() { continue }
+    (from, to) = (before.address(was), @address(now))
+    origin = if from == to { "" } else { "(moved from {from}) " }
+    losses.cells["Tab_{now.sheet}!{to}"] = Listed {
+      rest_of_line: "{origin}lost cells of {lost.join(" and ")}, now {@content(now)}",
+      lost: fates.map(fate => fate.1),
+      shared_form: @shared_form(now),
+    }
+  }
+
+  losses
+}
+
+// `new_sheet` is the id for a sheet that's inserted.
+fn edited(book: Workbook, change: Edit, new_sheet: Int) -> Outcome {
+  match change {
+    :insert_sheet(position) => sheet_edits.insert_sheet(book, position, "Tab_{new_sheet}")
+    :delete_sheet(position) => sheet_edits.delete_sheet(book, position)
+    :lines(is_insert, sheet, axis, at, count) => {
+      lines = Interval { first: at + 1, last: at + count }
+      action: shift.Action = if is_insert { :insert } else { :delete }
+      restructure.edit_lines(book, LineEdit {
+        sheet,
+        shift: Shift { action, axis: Axis.all[axis], lines },
+      })
+    }
+  }
+}
+
+fn check_cells(book: Workbook, model: Model) {
+  sections = "{printed(book, :cells)}\n".split_text("sheet ")
+    .map(section => section.lines().map(line => Text(line)))
+  expect sections[0] == model.name_lines()
+  expect sections.size == 1 + model.order.size
+  for position, sheet in model.order {
+    cells = model.cells.filter(cell => cell.sheet == sheet)
+    section = sections[1 + position]
+    expect section[0] == "Tab_{sheet}"
+    expect section[1..].sorted()
+      == cells.map(cell => "{model.address(cell)} {model.content(cell)}").sorted()
+  }
+}
+
+// Each cell that lost something has to be on just one line, with cells that agree with it.
+fn check_report(before: Workbook, outcome: Outcome, expected: Losses) {
+  var lines = List<Text>(), unlisted = copy expected.cells
+  report.print(before, outcome, line => lines.push(line))
+  expect lines.first_items(expected.names.size) == expected.names
+
+  for line in lines[expected.names.size..] {
+    (place, some(rest_of_line)) = line.cut(' ') else panic("it has a place")
+    (sheet, some(address)) = place.cut('!') else panic("it has a sheet")
+    area = grid.parse_area(address) else panic("it has an area")
+    first = expected.cells.get("{sheet}!{area.top_left()}") else panic("{place} lost nothing")
+    expect rest_of_line == first.rest_of_line
+
+    for row in area.rows.first..=area.rows.last {
+      for column in area.columns.first..=area.columns.last {
+        listed = unlisted.swap_remove("{sheet}!{grid.Area.cell(row, column)}")
+          else panic("{place} has a cell that lost nothing, or is listed twice")
+        expect listed.lost == first.lost and listed.shared_form == first.shared_form
+      }
+    }
+  }
+
+  expect unlisted.keys() == []
+}
+
+// Each edit starts from the file that the last one wrote.
+fn check_series(edit rng: Rng) {
+  (start, text) = random_start(edit rng)
+  var model = start, book = text_reader.read(text)
+  for _ in 0..edits_in_a_series {
+    change = random_edit(edit rng, model.order.size)
+    outcome = edited(book, change, model.lines.size)
+    check_report(book, outcome, model.apply(change))
+
+    book = file_reader.decode(file_writer.encode(outcome.book))
+    check_cells(book, model)
+    expect printed(text_reader.read(printed(book))) == printed(book)
+  }
+}
+
+test "one edit after another gives the model's cells and report" {
+  var rng = random.new(each(0..20))
+  for _ in 0..50 { check_series(edit rng) }
+}
