@@ -1,4 +1,7 @@
 // Inserts and deletes rows and columns, and keeps track of what each formula lost.
+part restructure_lemmas
+
+import ./edit_rules { along, content_follows, destination, is_kept, is_piece, sheet_follows }
 import ./following { Host, LineEdit }
 import ./formula { Token }
 import ./grid { Area, Axis, Interval }
@@ -18,6 +21,23 @@ pub data NoRoom { block: Area }
 pub fn edit_lines(book: Workbook, change: LineEdit) -> Outcome {
   require change.sheet < book.sheets.size
 
+  // It's refused just when an insertion would push a stored cell off the sheet.
+  spec size = change.shift.axis.size
+  claim fails
+    == (change.shift.action is :insert and any block in book.sheets[change.sheet].blocks {
+      along(block.area, change.shift.axis).first <= size
+        and along(block.area, change.shift.axis).last + change.shift.lines.size() > size
+    })
+
+  claim if succeeds {
+    result.book.strings == book.strings
+      and result.book.sheets.size == book.sheets.size
+      and every at, sheet in result.book.sheets {
+        sheet.name == book.sheets[at].name
+          and sheet_follows(change, at, book.sheets[at].blocks, sheet.blocks)
+      }
+  }
+
   shift = change.shift
   if shift.action is :insert {
     for block in book.sheets[change.sheet].blocks {
@@ -28,19 +48,43 @@ pub fn edit_lines(book: Workbook, change: LineEdit) -> Outcome {
   var outcome = Outcome { book: Workbook { strings: book.strings, names: [], sheets: [] } }
   for named in book.names { outcome.add_name(change, named) }
   for position, sheet in book.sheets {
-    var blocks = List<Block>()
-    for block in sheet.blocks {
-      lines = block.area.along(shift.axis)
-      stretches = splitting.stretches(change, position, lines, block.content.tokens())
-      outcome.add_losses(position, block, stretches, shift.axis)
-      add_pieces(edit blocks, block, stretches, shift.axis)
+    invariant outcome.book.strings == book.strings and outcome.book.sheets.size == position
+    invariant every at, done in outcome.book.sheets {
+      done.name == book.sheets[at].name
+        and sheet_follows(change, at, book.sheets[at].blocks, done.blocks)
     }
 
-    blocks.sort_by_int(block => workbook.reading_order(block.area))
+    blocks = edited_blocks(change, position, sheet.blocks, outcome.names_lost, edit outcome.losses)
     outcome.book.sheets.push(Sheet { name: sheet.name, blocks })
   }
 
   outcome
+}
+
+fn edited_blocks(
+  change: LineEdit,
+  sheet: Size,
+  before: [Block],
+  names_lost: [Bool],
+  edit losses: List<Loss>,
+) -> List<Block> {
+  claim sheet_follows(change, sheet, before, result)
+
+  axis = change.shift.axis
+  var blocks = List<Block>()
+  for done, block in before {
+    invariant every at in 0..done { is_kept(change, sheet, before[at], blocks) }
+    invariant every piece in blocks {
+      any at in 0..done { is_piece(change, sheet, before[at], piece) }
+    }
+
+    stretches = splitting.stretches(change, sheet, block.area.along(axis), block.content.tokens())
+    add_losses(edit losses, sheet, block, stretches, axis, names_lost)
+    add_pieces(edit blocks, change, sheet, block, stretches)
+  }
+
+  blocks.sort_by_int(block => workbook.reading_order(block.area))
+  blocks
 }
 
 fn Outcome.add_name(edit self, change: LineEdit, named: NamedArea) {
@@ -52,14 +96,39 @@ fn Outcome.add_name(edit self, change: LineEdit, named: NamedArea) {
 }
 
 // Adds what becomes of a block. It's split only where its cells disagree, or new lines part them.
-fn add_pieces(edit blocks: List<Block>, block: Block, take stretches: List<Stretch>, axis: Axis) {
+fn add_pieces(
+  edit blocks: List<Block>,
+  change: LineEdit,
+  sheet: Size,
+  block: Block,
+  take stretches: List<Stretch>,
+) {
+  spec lines = along(block.area, change.shift.axis)
+  proved require splitting.cover(change, sheet, lines, stretches)
+  proved require every stretch in stretches {
+    splitting.is_right(change, sheet, lines, block.content.tokens(), stretch)
+  }
+
+  claim (old blocks).is_prefix_of(blocks)
+  claim every at in (old blocks).size..blocks.size { is_piece(change, sheet, block, blocks[at]) }
+  claim is_kept(change, sheet, block, blocks)
+
+  axis = change.shift.axis
   first_piece = blocks.size
-  for stretch in take stretches {
+  for done, stretch in take stretches {
+    invariant (old blocks).is_prefix_of(blocks)
+    invariant every at in first_piece..blocks.size { is_piece(change, sheet, block, blocks[at]) }
+    invariant every earlier in (old stretches)[..done] {
+      any at in first_piece..blocks.size { includes(along(blocks[at].area, axis), earlier.now) }
+    }
+
     area = block.area.replacing(axis, stretch.now)
     piece = Block { area, content: block.content.with_tokens(stretch.tokens) }
+    proof a_stretch_is_a_piece(change, sheet, block, (old stretches)[done], piece)
     if edit blocks[first_piece..].last() is some(last)
         and last.content == piece.content
         and joined(last.area, area, axis) is some(both) {
+      proof joining_makes_a_piece(change, sheet, block, last, piece, Block { ..last, area: both })
       last.area = both
     } else {
       blocks.push(piece)
@@ -67,29 +136,36 @@ fn add_pieces(edit blocks: List<Block>, block: Block, take stretches: List<Stret
   }
 }
 
-fn Outcome.add_losses(edit self, sheet: Size, block: Block, stretches: [Stretch], axis: Axis) {
-  first_loss = @losses.size
+fn add_losses(
+  edit losses: List<Loss>,
+  sheet: Size,
+  block: Block,
+  stretches: [Stretch],
+  axis: Axis,
+  names_lost: [Bool],
+) {
+  first_loss = losses.size
   before = block.content.tokens()
   for stretch in stretches {
-    lost = stretch.lost.map(at => before[at]) + @lost_names_in(before)
+    lost = stretch.lost.map(at => before[at]) + lost_names_in(before, names_lost)
     if lost.is_empty() { continue }
 
     area = block.area.replacing(axis, stretch.now)
-    if edit @losses[first_loss..].last() is some(last)
+    if edit losses[first_loss..].last() is some(last)
         and last.tokens == stretch.tokens
         and last.lost == lost
         and joined(last.area, area, axis) is some(both) {
       last.area = both
     } else {
       old_host = block.area.replacing(axis, stretch.was).top_left()
-      @losses.push(Loss { sheet, area, tokens: stretch.tokens, old_host, lost })
+      losses.push(Loss { sheet, area, tokens: stretch.tokens, old_host, lost })
     }
   }
 }
 
 // Returns the tokens that use a named area which lost cells.
-pub fn Outcome.lost_names_in(self, tokens: [Token]) -> List<Token> {
-  tokens.filter(token => token is :name(name) and @names_lost[name])
+pub fn lost_names_in(tokens: [Token], names_lost: [Bool]) -> List<Token> {
+  tokens.filter(token => token is :name(name) and names_lost[name])
 }
 
 // Returns two pieces of one block as a single area, if the second begins where the first ends.

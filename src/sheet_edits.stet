@@ -88,7 +88,7 @@ fn renumbered_block(block: Block, change: SheetEdit, sheet: Size, edit outcome: 
   before = block.content.tokens()
   tokens = before.map(token => change.follow_token(token))
   lost = before.filter(token => token is :reference(target) and change.follow(target) is none)
-    + outcome.lost_names_in(before)
+    + restructure.lost_names_in(before, outcome.names_lost)
   if not lost.is_empty() {
     outcome.losses.push(Loss {
       sheet,

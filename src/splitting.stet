@@ -1,4 +1,5 @@
 // Works out what an edit makes of a block, whose cells may no longer agree on one formula.
+import ./edit_rules { destination, loses_cells, token_follows, tokens_follow }
 import ./following { Host, LineEdit }
 import ./formula { Token }
 import ./grid { Axis, Interval, Line }
@@ -15,19 +16,17 @@ pub fn stretches(change: LineEdit, sheet: Size, lines: Interval, tokens: [Token]
 
   // Every line of a stretch has gone to the right place, with the formula and the losses that it
   // would have had alone.
-  claim every stretch in result { is_right(change, sheet, tokens, stretch) }
+  claim every stretch in result { is_right(change, sheet, lines, tokens, stretch) }
 
   // No line that survives is dropped.
-  claim every line in lines.first..=lines.last {
-    change.moved(sheet, line) is none or result.any(stretch => stretch.was.has(line))
-  }
+  claim cover(change, sheet, lines, result)
 
   claim never panics
 
   var found = List<Stretch>(), next: Int = lines.first
   while next <= lines.last {
     invariant lines.first <= next
-    invariant every stretch in found { is_right(change, sheet, tokens, stretch) }
+    invariant every stretch in found { is_right(change, sheet, lines, tokens, stretch) }
     invariant every line in lines.first..min(next, lines.last + 1) {
       change.moved(sheet, line) is none or found.any(stretch => stretch.was.has(line))
     }
@@ -57,15 +56,28 @@ fn fits(token: Token, axis: Axis, lines: Interval) -> Bool {
   span.fits(lines.first, axis) and span.fits(lines.last, axis)
 }
 
-spec fn is_right(change: LineEdit, sheet: Size, tokens: [Token], stretch: Stretch) -> Bool {
-  stretch.now.size() == stretch.was.size()
-    and stretch.tokens.size == tokens.size
+pub spec fn cover(change: LineEdit, sheet: Size, lines: Interval, found: [Stretch]) -> Bool {
+  every line in lines.first..=lines.last {
+    destination(change, sheet, line) is none or any stretch in found { stretch.was.has(line) }
+  }
+}
+
+pub spec fn is_right(
+  change: LineEdit,
+  sheet: Size,
+  lines: Interval,
+  tokens: [Token],
+  stretch: Stretch,
+) -> Bool {
+  lines.has(stretch.was.first)
+    and lines.has(stretch.was.last)
+    and stretch.now.size() == stretch.was.size()
     and every line in stretch.was.first..=stretch.was.last {
-      change.moved(sheet, line) is some(new_line)
+      destination(change, sheet, line) is some(new_line)
         and new_line - stretch.now.first == line - stretch.was.first
+        and tokens_follow(change, Host { sheet, line }, tokens, stretch.tokens)
         and every at in 0..tokens.size {
-          stretch.tokens[at] == follow_token(change, tokens[at], Host { sheet, line })
-            and stretch.lost.has(at) == loses(change, tokens[at], Host { sheet, line })
+          stretch.lost.has(at) == loses_cells(change, Host { sheet, line }, tokens[at])
         }
     }
 }
@@ -98,6 +110,8 @@ fn followed(change: LineEdit, tokens: [Token], host: Host) -> List<Token> {
 }
 
 fn follow_token(change: LineEdit, token: Token, host: Host) -> Token {
+  claim token_follows(change, host, token, result)
+
   :reference(target) = token else return token
   :reference(change.follow(target, host) else return formula.lost_reference)
 }
@@ -105,7 +119,7 @@ fn follow_token(change: LineEdit, token: Token, host: Host) -> Token {
 fn lost_references(change: LineEdit, tokens: [Token], host: Host) -> List<Size> {
   require can_follow(change, tokens, host)
 
-  claim every at in 0..tokens.size { result.has(at) == loses(change, tokens[at], host) }
+  claim every at in 0..tokens.size { result.has(at) == loses_cells(change, host, tokens[at]) }
 
   var lost = List<Size>()
   for at, token in tokens {
