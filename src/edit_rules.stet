@@ -73,9 +73,36 @@ pub spec fn is_kept(change: LineEdit, sheet: Size, block: Block, pieces: [Block]
   }
 }
 
-// A sheet has all of its cells that survive, each with the right content, and no others.
+// A sheet has all of its cells that survive, each with the right content, and no others. Its blocks
+// are in order and apart, as the file needs them to be.
 pub spec fn sheet_follows(change: LineEdit, sheet: Size, was: [Block], now: [Block]) -> Bool {
-  (every block in was { is_kept(change, sheet, block, now) }) and every piece in now {
-    any block in was { is_piece(change, sheet, block, piece) }
+  (every block in was { is_kept(change, sheet, block, now) })
+    and (every piece in now {
+      any block in was { is_piece(change, sheet, block, piece) }
+    })
+    and workbook.are_in_order(now)
+    and if workbook.have_no_overlap(was) { workbook.have_no_overlap(now) }
+}
+
+// Whichever block has a surviving cell's new place, it has that cell's content and nobody else's.
+pub proof fn no_cell_is_overwritten(
+  change: LineEdit,
+  host: Host,
+  was: [Block],
+  now: [Block],
+  old_block: Size,
+  new_block: Size,
+) {
+  require sheet_follows(change, host.sheet, was, now), workbook.have_no_overlap(was)
+  require old_block < was.size, new_block < now.size
+
+  spec axis = change.shift.axis
+  spec block = was[old_block]
+  spec piece = now[new_block]
+  claim if along(block.area, axis).has(host.line)
+      and destination(change, host.sheet, host.line) is some(new_line)
+      and along(piece.area, axis).has(new_line)
+      and across(piece.area, axis).overlaps(across(block.area, axis)) {
+    content_follows(change, host, block.content, piece.content)
   }
 }

@@ -1,12 +1,14 @@
 // Inserts and deletes rows and columns, and keeps track of what each formula lost.
 part restructure_lemmas
 
-import ./edit_rules { along, content_follows, destination, is_kept, is_piece, sheet_follows }
+import ./edit_rules {
+  across, along, content_follows, destination, is_kept, is_piece, sheet_follows,
+}
 import ./following { Host, LineEdit }
 import ./formula { Token }
 import ./grid { Area, Axis, Interval }
 import ./splitting { Stretch }
-import ./workbook { Block, NamedArea, Sheet, Workbook }
+import ./workbook { Block, NamedArea, Sheet, Workbook, are_apart, have_no_overlap }
 
 // Cells that share a formula and lost the same things. The `lost` tokens are from the workbook
 // before the edit, where the first of these cells was `old_host`. The rest is from after it.
@@ -78,12 +80,18 @@ fn edited_blocks(
       any at in 0..done { is_piece(change, sheet, before[at], piece) }
     }
 
+    invariant if have_no_overlap(before) { have_no_overlap(blocks) }
+
     stretches = splitting.stretches(change, sheet, block.area.along(axis), block.content.tokens())
     add_losses(edit losses, sheet, block, stretches, axis, names_lost)
+    spec earlier = blocks
     add_pieces(edit blocks, change, sheet, block, stretches)
+    proof pieces_stay_apart(change, sheet, before, done, earlier, blocks)
   }
 
+  spec unsorted = blocks
   blocks.sort_by_int(block => workbook.reading_order(block.area))
+  proof permutation_all_pairs(blocks, unsorted, (one, other) => are_apart(one.area, other.area))
   blocks
 }
 
@@ -104,7 +112,7 @@ fn add_pieces(
   take stretches: List<Stretch>,
 ) {
   spec lines = along(block.area, change.shift.axis)
-  proved require splitting.cover(change, sheet, lines, stretches)
+  proved require splitting.cover(change, sheet, lines, stretches), splitting.are_in_order(stretches)
   proved require every stretch in stretches {
     splitting.is_right(change, sheet, lines, block.content.tokens(), stretch)
   }
@@ -112,18 +120,27 @@ fn add_pieces(
   claim (old blocks).is_prefix_of(blocks)
   claim every at in (old blocks).size..blocks.size { is_piece(change, sheet, block, blocks[at]) }
   claim is_kept(change, sheet, block, blocks)
+  claim ascend(blocks, (old blocks).size, change.shift.axis)
 
   axis = change.shift.axis
   first_piece = blocks.size
   for done, stretch in take stretches {
     invariant (old blocks).is_prefix_of(blocks)
     invariant every at in first_piece..blocks.size { is_piece(change, sheet, block, blocks[at]) }
+    invariant ascend(blocks, first_piece, axis)
+    invariant if done < (old stretches).size {
+      every at in first_piece..blocks.size {
+        along(blocks[at].area, axis).last < (old stretches)[done].now.first
+      }
+    }
+
     invariant every earlier in (old stretches)[..done] {
       any at in first_piece..blocks.size { includes(along(blocks[at].area, axis), earlier.now) }
     }
 
     area = block.area.replacing(axis, stretch.now)
     piece = Block { area, content: block.content.with_tokens(stretch.tokens) }
+    proof stretches_stay_in_order(change, sheet, block, old stretches, done)
     proof a_stretch_is_a_piece(change, sheet, block, (old stretches)[done], piece)
     if edit blocks[first_piece..].last() is some(last)
         and last.content == piece.content

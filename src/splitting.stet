@@ -21,11 +21,13 @@ pub fn stretches(change: LineEdit, sheet: Size, lines: Interval, tokens: [Token]
   // No line that survives is dropped.
   claim cover(change, sheet, lines, result)
 
+  claim are_in_order(result)
   claim never panics
 
   var found = List<Stretch>(), next: Int = lines.first
   while next <= lines.last {
     invariant lines.first <= next
+    invariant are_in_order(found) and every stretch in found { stretch.was.last < next }
     invariant every stretch in found { is_right(change, sheet, lines, tokens, stretch) }
     invariant every line in lines.first..min(next, lines.last + 1) {
       change.moved(sheet, line) is none or found.any(stretch => stretch.was.has(line))
@@ -54,6 +56,12 @@ fn fits(token: Token, axis: Axis, lines: Interval) -> Bool {
   :reference(target) = token else return true
   span = target.along(axis) else return true
   span.fits(lines.first, axis) and span.fits(lines.last, axis)
+}
+
+pub spec fn are_in_order(found: [Stretch]) -> Bool {
+  every later in 0..found.size {
+    every earlier in 0..later { found[earlier].was.last < found[later].was.first }
+  }
 }
 
 pub spec fn cover(change: LineEdit, sheet: Size, lines: Interval, found: [Stretch]) -> Bool {

@@ -53,6 +53,26 @@ pub fn is_area_name(name: Str) -> Bool {
 // A key that sorts areas by their first cells, row by row.
 pub fn reading_order(area: Area) -> Int { area.rows.first * max_columns + area.columns.first }
 
+pub spec fn are_apart(one: Area, other: Area) -> Bool {
+  one.rows.last < other.rows.first
+    or other.rows.last < one.rows.first
+    or one.columns.last < other.columns.first
+    or other.columns.last < one.columns.first
+}
+
+// No cell is in two blocks.
+pub spec fn have_no_overlap(blocks: [Block]) -> Bool {
+  every later in 0..blocks.size {
+    every earlier in 0..later { are_apart(blocks[earlier].area, blocks[later].area) }
+  }
+}
+
+pub spec fn are_in_order(blocks: [Block]) -> Bool {
+  every at in 1..blocks.size {
+    reading_order(blocks[at - 1].area) <= reading_order(blocks[at].area)
+  }
+}
+
 // Returns the positions of two blocks that share a cell, if there are any. The blocks have to be in
 // reading order.
 pub fn find_overlap(blocks: [Block]) -> (Size, Size)? {
