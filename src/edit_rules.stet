@@ -3,7 +3,9 @@
 import ./following { Host, LineEdit }
 import ./formula { Token }
 import ./grid { Area, Axis, Interval, Line }
-import ./workbook { Block, Content }
+import ./reference { Reference }
+import ./restructure { Loss }
+import ./workbook { Block, Content, NamedArea, Sheet }
 
 // Returns where a line goes, or none if it's gone or was never on the sheet.
 pub spec fn destination(change: LineEdit, sheet: Size, line: Line) -> Line? {
@@ -105,4 +107,117 @@ pub proof fn no_cell_is_overwritten(
       and across(piece.area, axis).overlaps(across(block.area, axis)) {
     content_follows(change, host, block.content, piece.content)
   }
+}
+
+// A named area changes just as a fixed reference to its cells would, in a formula anywhere. It's
+// listed if that would be, and so never once it's #REF!.
+spec fn name_follows(change: LineEdit, was: NamedArea, now: NamedArea, is_in_list: Bool) -> Bool {
+  if now.name != was.name { return false }
+  target = was.target else return now.target is none and not is_in_list
+  every host: Host {
+    if is_pinned(target, change.shift.axis) and change.applies_to(target, host) {
+      now.target == change.follow(target, host) and is_in_list == change.takes_from(target, host)
+    }
+  }
+}
+
+pub spec fn names_follow(
+  change: LineEdit,
+  was: [NamedArea],
+  now: [NamedArea],
+  names_lost: [Bool],
+) -> Bool {
+  now.size == was.size
+    and names_lost.size == was.size
+    and every at in 0..was.size { name_follows(change, was[at], now[at], names_lost[at]) }
+}
+
+spec fn is_pinned(target: Reference, axis: Axis) -> Bool {
+  target.sheet is not none
+    and if target.along(axis) is some(span) { span.first is :fixed(_) and span.last is :fixed(_) }
+}
+
+// The token refers to cells that are gone, itself or through a named area.
+pub spec fn is_lost(change: LineEdit, host: Host, names_lost: [Bool], token: Token) -> Bool {
+  loses_cells(change, host, token) or (token is :name(name) and names_lost.get(name) == true)
+}
+
+// `lost` has all that a cell's formula lost, and nothing else.
+pub spec fn are_its_losses(
+  change: LineEdit,
+  host: Host,
+  names_lost: [Bool],
+  tokens: [Token],
+  lost: [Token],
+) -> Bool {
+  (every token in lost {
+    tokens.has(token) and is_lost(change, host, names_lost, token)
+  })
+    and every token in tokens {
+      if is_lost(change, host, names_lost, token) { lost.has(token) }
+    }
+}
+
+// Each cell that's listed was a cell of the block, lost just what the entry says, and now has the
+// formula that it gives. The first of them was at `old_host`.
+pub spec fn is_true_of(change: LineEdit, names_lost: [Bool], block: Block, loss: Loss) -> Bool {
+  opaque
+
+  axis = change.shift.axis
+  (was, now) = (along(block.area, axis), along(loss.area, axis))
+  tokens = block.content.tokens()
+  not loss.lost.is_empty()
+    and across(loss.area, axis) == across(block.area, axis)
+    and across(loss.old_host, axis).first == across(block.area, axis).first
+    and destination(change, loss.sheet, along(loss.old_host, axis).first) == now.first
+    and every new_line in now.first..=now.last {
+      any line in was.first..=was.last {
+        destination(change, loss.sheet, line) == new_line
+          and tokens_follow(change, Host { sheet: loss.sheet, line }, tokens, loss.tokens)
+          and are_its_losses(
+            change,
+            Host { sheet: loss.sheet, line },
+            names_lost,
+            tokens,
+            loss.lost,
+          )
+      }
+    }
+}
+
+// Each cell of the block that survives and lost something is in one of the entries.
+pub spec fn is_listed(
+  change: LineEdit,
+  sheet: Size,
+  names_lost: [Bool],
+  block: Block,
+  losses: [Loss],
+) -> Bool {
+  was = along(block.area, change.shift.axis)
+  every line in was.first..=was.last {
+    if destination(change, sheet, line) is some(new_line) and any token in block.content.tokens() {
+      is_lost(change, Host { sheet, line }, names_lost, token)
+    } {
+      any loss in losses {
+        loss.sheet == sheet
+          and along(loss.area, change.shift.axis).has(new_line)
+          and is_true_of(change, names_lost, block, loss)
+      }
+    }
+  }
+}
+
+pub spec fn lists_exactly(
+  change: LineEdit,
+  sheets: [Sheet],
+  names_lost: [Bool],
+  losses: [Loss],
+) -> Bool {
+  (every at, sheet in sheets {
+    every block in sheet.blocks { is_listed(change, at, names_lost, block, losses) }
+  })
+    and every loss in losses {
+      loss.sheet < sheets.size
+        and any block in sheets[loss.sheet].blocks { is_true_of(change, names_lost, block, loss) }
+    }
 }

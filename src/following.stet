@@ -149,6 +149,16 @@ pub proof fn loses_what_is_gone(change: LineEdit, target: Reference, host: Host)
   }
 }
 
+// A whole column is never rewritten by a row edit, and loses cells just when rows of its sheet are
+// deleted. The same goes for a whole row in a column edit.
+pub proof fn whole_lines_stay(change: LineEdit, target: Reference, host: Host) {
+  require change.applies_to(target, host), target.along(change.shift.axis) is none
+
+  claim change.follow(target, host) == target
+  claim change.takes_from(target, host)
+    == (change.shift.action is :delete and (target.sheet else host.sheet) == change.sheet)
+}
+
 // Nothing else about a reference changes: its sheet, its other axis, or where it has a $.
 pub proof fn keeps_its_form(change: LineEdit, target: Reference, host: Host, axis: Axis) {
   require change.applies_to(target, host)

@@ -2,7 +2,8 @@
 part restructure_lemmas
 
 import ./edit_rules {
-  across, along, content_follows, destination, is_kept, is_piece, sheet_follows,
+  across, along, are_its_losses, destination, is_kept, is_listed, is_piece, is_true_of,
+  lists_exactly, names_follow, sheet_follows,
 }
 import ./following { Host, LineEdit }
 import ./formula { Token }
@@ -40,6 +41,15 @@ pub fn edit_lines(book: Workbook, change: LineEdit) -> Outcome {
       }
   }
 
+  claim if succeeds {
+    names_follow(change, book.names, result.book.names, result.names_lost)
+  }
+
+  // Every formula that lost something is listed, and no other is.
+  claim if succeeds {
+    lists_exactly(change, book.sheets, result.names_lost, result.losses)
+  }
+
   shift = change.shift
   if shift.action is :insert {
     for block in book.sheets[change.sheet].blocks {
@@ -47,20 +57,23 @@ pub fn edit_lines(book: Workbook, change: LineEdit) -> Outcome {
     }
   }
 
-  var outcome = Outcome { book: Workbook { strings: book.strings, names: [], sheets: [] } }
-  for named in book.names { outcome.add_name(change, named) }
+  names = book.names.map(named => edited_name(change, named))
+  names_lost = book.names.map(named => is_name_lost(change, named))
+  var sheets = List<Sheet>(), losses = List<Loss>()
   for position, sheet in book.sheets {
-    invariant outcome.book.strings == book.strings and outcome.book.sheets.size == position
-    invariant every at, done in outcome.book.sheets {
+    invariant sheets.size == position
+    invariant every at, done in sheets {
       done.name == book.sheets[at].name
         and sheet_follows(change, at, book.sheets[at].blocks, done.blocks)
     }
 
-    blocks = edited_blocks(change, position, sheet.blocks, outcome.names_lost, edit outcome.losses)
-    outcome.book.sheets.push(Sheet { name: sheet.name, blocks })
+    invariant lists_exactly(change, book.sheets[..position], names_lost, losses)
+
+    blocks = edited_blocks(change, position, sheet.blocks, names_lost, edit losses)
+    sheets.push(Sheet { name: sheet.name, blocks })
   }
 
-  outcome
+  Outcome { book: Workbook { strings: book.strings, names, sheets }, names_lost, losses }
 }
 
 fn edited_blocks(
@@ -71,6 +84,12 @@ fn edited_blocks(
   edit losses: List<Loss>,
 ) -> List<Block> {
   claim sheet_follows(change, sheet, before, result)
+  claim (old losses).is_prefix_of(losses)
+  claim every block in before { is_listed(change, sheet, names_lost, block, losses) }
+  claim every at in (old losses).size..losses.size {
+    losses[at].sheet == sheet
+      and any block in before { is_true_of(change, names_lost, block, losses[at]) }
+  }
 
   axis = change.shift.axis
   var blocks = List<Block>()
@@ -81,9 +100,15 @@ fn edited_blocks(
     }
 
     invariant if have_no_overlap(before) { have_no_overlap(blocks) }
+    invariant (old losses).is_prefix_of(losses)
+    invariant every at in 0..done { is_listed(change, sheet, names_lost, before[at], losses) }
+    invariant every at in (old losses).size..losses.size {
+      losses[at].sheet == sheet
+        and any block in before { is_true_of(change, names_lost, block, losses[at]) }
+    }
 
     stretches = splitting.stretches(change, sheet, block.area.along(axis), block.content.tokens())
-    add_losses(edit losses, sheet, block, stretches, axis, names_lost)
+    add_losses(edit losses, change, sheet, block, stretches, names_lost)
     spec earlier = blocks
     add_pieces(edit blocks, change, sheet, block, stretches)
     proof pieces_stay_apart(change, sheet, before, done, earlier, blocks)
@@ -95,12 +120,17 @@ fn edited_blocks(
   blocks
 }
 
-fn Outcome.add_name(edit self, change: LineEdit, named: NamedArea) {
-  // The target is fixed and names its sheet, so any host will do that's not on the edited sheet.
-  host = Host { sheet: change.sheet + 1, line: 1 }
-  target = if named.target is some(before) { change.follow(before, host) } else { none }
-  @book.names.push(NamedArea { name: named.name, target })
-  @names_lost.push(named.target is some(was) and change.takes_from(was, host))
+// A named area's target is fixed and names its sheet, so any host will do that's not on the edited
+// sheet.
+fn name_host(change: LineEdit) -> Host { Host { sheet: change.sheet + 1, line: 1 } }
+
+fn edited_name(change: LineEdit, named: NamedArea) -> NamedArea {
+  target = named.target else return named
+  NamedArea { name: named.name, target: change.follow(target, name_host(change)) }
+}
+
+fn is_name_lost(change: LineEdit, named: NamedArea) -> Bool {
+  named.target is some(target) and change.takes_from(target, name_host(change))
 }
 
 // Adds what becomes of a block. It's split only where its cells disagree, or new lines part them.
@@ -155,27 +185,57 @@ fn add_pieces(
 
 fn add_losses(
   edit losses: List<Loss>,
+  change: LineEdit,
   sheet: Size,
   block: Block,
   stretches: [Stretch],
-  axis: Axis,
   names_lost: [Bool],
 ) {
-  first_loss = losses.size
-  before = block.content.tokens()
-  for stretch in stretches {
-    lost = stretch.lost.map(at => before[at]) + lost_names_in(before, names_lost)
-    if lost.is_empty() { continue }
+  spec lines = along(block.area, change.shift.axis)
+  proved require splitting.cover(change, sheet, lines, stretches)
+  proved require every stretch in stretches {
+    splitting.is_right(change, sheet, lines, block.content.tokens(), stretch)
+  }
 
-    area = block.area.replacing(axis, stretch.now)
+  claim (old losses).is_prefix_of(losses)
+  claim every at in (old losses).size..losses.size {
+    losses[at].sheet == sheet and is_true_of(change, names_lost, block, losses[at])
+  }
+
+  claim is_listed(change, sheet, names_lost, block, losses)
+
+  axis = change.shift.axis
+  first_loss = losses.size
+  lost_names = lost_names_in(block.content.tokens(), names_lost)
+  for done, stretch in stretches {
+    invariant (old losses).is_prefix_of(losses)
+    invariant every at in first_loss..losses.size {
+      losses[at].sheet == sheet and is_true_of(change, names_lost, block, losses[at])
+    }
+
+    invariant every earlier in stretches[..done] {
+      (earlier.lost.is_empty() and lost_names.is_empty())
+        or any at in first_loss..losses.size { includes(along(losses[at].area, axis), earlier.now) }
+    }
+
+    if stretch.lost.is_empty() and lost_names.is_empty() { continue }
+    loss = Loss {
+      sheet,
+      area: block.area.replacing(axis, stretch.now),
+      tokens: stretch.tokens,
+      old_host: block.area.replacing(axis, stretch.was).top_left(),
+      lost: stretch.lost + lost_names,
+    }
+
+    proof a_stretch_is_a_loss(change, names_lost, block, stretch, loss)
     if edit losses[first_loss..].last() is some(last)
-        and last.tokens == stretch.tokens
-        and last.lost == lost
-        and joined(last.area, area, axis) is some(both) {
+        and last.tokens == loss.tokens
+        and last.lost == loss.lost
+        and joined(last.area, loss.area, axis) is some(both) {
+      proof joining_makes_a_loss(change, names_lost, block, last, loss, both)
       last.area = both
     } else {
-      old_host = block.area.replacing(axis, stretch.was).top_left()
-      losses.push(Loss { sheet, area, tokens: stretch.tokens, old_host, lost })
+      losses.push(loss)
     }
   }
 }

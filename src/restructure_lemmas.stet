@@ -149,3 +149,44 @@ proof fn pieces_stay_apart(
     }
   }
 }
+
+proof fn a_stretch_is_a_loss(
+  change: LineEdit,
+  names_lost: [Bool],
+  block: Block,
+  stretch: Stretch,
+  loss: Loss,
+) {
+  spec axis = change.shift.axis
+  spec tokens = block.content.tokens()
+
+  require splitting.is_right(change, loss.sheet, along(block.area, axis), tokens, stretch)
+  require loss.area == block.area.replacing(axis, stretch.now)
+  require loss.old_host == block.area.replacing(axis, stretch.was).top_left()
+  require identical(loss.tokens, stretch.tokens), not loss.lost.is_empty()
+  require every line in stretch.was.first..=stretch.was.last {
+    are_its_losses(change, Host { sheet: loss.sheet, line }, names_lost, tokens, loss.lost)
+  }
+
+  claim is_true_of(change, names_lost, block, loss)
+
+  prove every new_line in stretch.now.first..=stretch.now.last {
+    destination(change, loss.sheet, new_line - stretch.now.first + stretch.was.first) == new_line
+  }
+}
+
+proof fn joining_makes_a_loss(
+  change: LineEdit,
+  names_lost: [Bool],
+  block: Block,
+  first: Loss,
+  second: Loss,
+  both: Area,
+) {
+  require is_true_of(change, names_lost, block, first),
+    is_true_of(change, names_lost, block, second)
+  require first.sheet == second.sheet, first.tokens == second.tokens, first.lost == second.lost
+  require joined(first.area, second.area, change.shift.axis) == both
+
+  claim is_true_of(change, names_lost, block, Loss { ..first, area: both })
+}

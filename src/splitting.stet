@@ -1,12 +1,12 @@
 // Works out what an edit makes of a block, whose cells may no longer agree on one formula.
-import ./edit_rules { destination, loses_cells, token_follows, tokens_follow }
+import ./edit_rules { are_its_losses, destination, token_follows, tokens_follow }
 import ./following { Host, LineEdit }
 import ./formula { Token }
 import ./grid { Axis, Interval, Line }
 
 // Lines of a block that are still together after the edit, and still agree. `lost` has the
-// positions of the references that lost cells.
-pub data Stretch { was: Interval, now: Interval, tokens: List<Token>, lost: List<Size> }
+// references that lost cells.
+pub data Stretch { was: Interval, now: Interval, tokens: List<Token>, lost: List<Token> }
 
 // Returns the stretches that survive, in order. The block is on `lines` of `sheet`, along the
 // edit's axis. Neighboring stretches may turn out to be equal.
@@ -70,6 +70,7 @@ pub spec fn cover(change: LineEdit, sheet: Size, lines: Interval, found: [Stretc
   }
 }
 
+// A stretch's losses leave out named areas, so it's checked as if none of those lost anything.
 pub spec fn is_right(
   change: LineEdit,
   sheet: Size,
@@ -84,9 +85,7 @@ pub spec fn is_right(
       destination(change, sheet, line) is some(new_line)
         and new_line - stretch.now.first == line - stretch.was.first
         and tokens_follow(change, Host { sheet, line }, tokens, stretch.tokens)
-        and every at in 0..tokens.size {
-          stretch.lost.has(at) == loses_cells(change, Host { sheet, line }, tokens[at])
-        }
+        and are_its_losses(change, Host { sheet, line }, [], tokens, stretch.lost)
     }
 }
 
@@ -124,17 +123,12 @@ fn follow_token(change: LineEdit, token: Token, host: Host) -> Token {
   :reference(change.follow(target, host) else return formula.lost_reference)
 }
 
-fn lost_references(change: LineEdit, tokens: [Token], host: Host) -> List<Size> {
+fn lost_references(change: LineEdit, tokens: [Token], host: Host) -> List<Token> {
   require can_follow(change, tokens, host)
 
-  claim every at in 0..tokens.size { result.has(at) == loses_cells(change, host, tokens[at]) }
+  claim are_its_losses(change, host, [], tokens, result)
 
-  var lost = List<Size>()
-  for at, token in tokens {
-    if loses(change, token, host) { lost.push(at) }
-  }
-
-  lost
+  tokens.filter(token => loses(change, token, host))
 }
 
 fn loses(change: LineEdit, token: Token, host: Host) -> Bool {
