@@ -1,4 +1,6 @@
 // Inserts and deletes sheets. Tokens refer to a sheet by its position, so they're all renumbered.
+part sheet_rules
+
 import ./formula { Token }
 import ./reference { Reference }
 import ./restructure { Loss, Outcome }
@@ -11,6 +13,19 @@ type SheetEdit = insert(position: Size) | delete(position: Size)
 pub fn insert_sheet(book: Workbook, position: Size, name: Str) -> Outcome {
   require position <= book.sheets.size
 
+  claim fails == (name.is_empty() or book.find_sheet(name) is not none)
+
+  // There's one new sheet, which is empty. The rest keep their cells, and nothing is lost.
+  claim if succeeds {
+    result.book.sheets.size == book.sheets.size + 1
+      and result.book.sheets[position].name == name
+      and result.book.sheets[position].blocks.is_empty()
+      and sheets_follow(:insert(position), book.sheets, result.book.sheets)
+      and names_follow(:insert(position), book.names, result.book.names, result.names_lost)
+      and result.book.strings == book.strings
+      and result.losses.is_empty()
+  }
+
   if name.is_empty() { fail Refusal.empty_name }
   if book.find_sheet(name) is not none { fail Refusal.name_taken }
 
@@ -21,6 +36,13 @@ pub fn insert_sheet(book: Workbook, position: Size, name: Str) -> Outcome {
 
 pub fn delete_sheet(book: Workbook, position: Size) -> Outcome {
   require position < book.sheets.size
+
+  claim result.book.sheets.size == book.sheets.size - 1 and result.book.strings == book.strings
+  claim sheets_follow(:delete(position), book.sheets, result.book.sheets)
+  claim names_follow(:delete(position), book.names, result.book.names, result.names_lost)
+
+  // Every formula that lost something is listed, and no other is.
+  claim lists_exactly(:delete(position), book.sheets, result.names_lost, result.losses)
 
   renumbered(book, :delete(position))
 }
@@ -61,6 +83,8 @@ pub proof fn finds_the_same_sheet(sheets: [Int], at: Size, added: Int, target: R
 }
 
 fn SheetEdit.follow_token(self, token: Token) -> Token {
+  claim token_follows(self, token, result)
+
   :reference(target) = token else return token
   :reference(@follow(target) else return formula.lost_reference)
 }
@@ -68,35 +92,97 @@ fn SheetEdit.follow_token(self, token: Token) -> Token {
 // Returns the sheets that survive, with their references renumbered. No cell moves within its
 // sheet, so the cells of a block still agree.
 fn renumbered(book: Workbook, change: SheetEdit) -> Outcome {
-  var outcome = Outcome { book: Workbook { strings: book.strings, names: [], sheets: [] } }
-  for named in book.names {
-    target = if named.target is some(before) { change.follow(before) } else { none }
-    outcome.book.names.push(NamedArea { name: named.name, target })
-    outcome.names_lost.push(named.target is not none and target is none)
-  }
+  claim result.book.strings == book.strings
+  claim names_follow(change, book.names, result.book.names, result.names_lost)
+  claim has_the_survivors(change, book.sheets, result.book.sheets)
+  claim lists_exactly(change, book.sheets, result.names_lost, result.losses)
 
+  names = book.names.map(named => renumbered_name(named, change))
+  names_lost =
+    book.names.map(named => named.target is some(target) and change.follow(target) is none)
+  var sheets = List<Sheet>(), losses = List<Loss>()
   for old_position, sheet in book.sheets {
+    invariant has_the_survivors(change, book.sheets[..old_position], sheets)
+    invariant lists_exactly(change, book.sheets[..old_position], names_lost, losses)
+
     position = change.moved(old_position) else continue
-    blocks = sheet.blocks.map(block => renumbered_block(block, change, position, edit outcome))
-    outcome.book.sheets.push(Sheet { name: sheet.name, blocks })
+    sheets.push(renumbered_sheet(sheet, change, position, names_lost, edit losses))
   }
 
-  outcome
+  Outcome { book: Workbook { strings: book.strings, names, sheets }, names_lost, losses }
 }
 
-fn renumbered_block(block: Block, change: SheetEdit, sheet: Size, edit outcome: Outcome) -> Block {
+// `now` has the sheets that survive, in order, and doesn't yet have any new one.
+spec fn has_the_survivors(change: SheetEdit, was: [Sheet], now: [Sheet]) -> Bool {
+  deleted = if change is :delete(position) { min(position, was.size) } else { was.size }
+  now.size == (if deleted < was.size { was.size - 1 } else { was.size })
+    and every at, sheet in was {
+      at == deleted or sheet_follows(change, sheet, now[if at < deleted { at } else { at - 1 }])
+    }
+}
+
+fn renumbered_name(named: NamedArea, change: SheetEdit) -> NamedArea {
+  target = named.target else return named
+  NamedArea { name: named.name, target: change.follow(target) }
+}
+
+// `position` is the sheet's new one.
+fn renumbered_sheet(
+  sheet: Sheet,
+  change: SheetEdit,
+  position: Size,
+  names_lost: [Bool],
+  edit losses: List<Loss>,
+) -> Sheet {
+  claim sheet_follows(change, sheet, result)
+  claim (old losses).is_prefix_of(losses)
+  claim every block in sheet.blocks { is_listed(change, position, names_lost, block, losses) }
+  claim every at in (old losses).size..losses.size {
+    losses[at].sheet == position
+      and any block in sheet.blocks { is_true_of(change, names_lost, block, losses[at]) }
+  }
+
+  var blocks = List<Block>()
+  blocks.reserve(sheet.blocks.size)
+  for done, block in sheet.blocks {
+    invariant blocks.size == done
+      and every at in 0..done { block_follows(change, sheet.blocks[at], blocks[at]) }
+    invariant (old losses).is_prefix_of(losses)
+    invariant every at in 0..done {
+      is_listed(change, position, names_lost, sheet.blocks[at], losses)
+    }
+
+    invariant every at in (old losses).size..losses.size {
+      losses[at].sheet == position
+        and any listed in sheet.blocks { is_true_of(change, names_lost, listed, losses[at]) }
+    }
+
+    blocks.push(renumbered_block(block, change, position, names_lost, edit losses))
+  }
+
+  Sheet { name: sheet.name, blocks }
+}
+
+fn renumbered_block(
+  block: Block,
+  change: SheetEdit,
+  sheet: Size,
+  names_lost: [Bool],
+  edit losses: List<Loss>,
+) -> Block {
+  claim block_follows(change, block, result)
+  claim (old losses).is_prefix_of(losses)
+  claim is_listed(change, sheet, names_lost, block, losses)
+  claim every at in (old losses).size..losses.size {
+    losses[at].sheet == sheet and is_true_of(change, names_lost, block, losses[at])
+  }
+
   before = block.content.tokens()
   tokens = before.map(token => change.follow_token(token))
   lost = before.filter(token => token is :reference(target) and change.follow(target) is none)
-    + restructure.lost_names_in(before, outcome.names_lost)
+    + restructure.lost_names_in(before, names_lost)
   if not lost.is_empty() {
-    outcome.losses.push(Loss {
-      sheet,
-      area: block.area,
-      tokens,
-      old_host: block.area.top_left(),
-      lost,
-    })
+    losses.push(Loss { sheet, area: block.area, tokens, old_host: block.area.top_left(), lost })
   }
 
   Block { area: block.area, content: block.content.with_tokens(tokens) }

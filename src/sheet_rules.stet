@@ -1,0 +1,127 @@
+// What inserting or deleting a sheet has to do to a workbook. Only claims use these terms.
+part of sheet_edits
+
+// Returns where a sheet goes, or none if it's deleted.
+spec fn destination(change: SheetEdit, sheet: Int) -> Int? {
+  match change {
+    :insert(at) => if sheet >= at { sheet + 1 } else { sheet }
+    :delete(at) => if sheet > at { sheet - 1 } else if sheet < at { sheet } else { none }
+  }
+}
+
+spec fn is_to_deleted_sheet(change: SheetEdit, target: Reference) -> Bool {
+  change is :delete(at) and target.sheet == at
+}
+
+// The reference is to the same cells, of the sheet that it named, wherever that is now.
+spec fn reference_follows(change: SheetEdit, was: Reference, now: Reference) -> Bool {
+  now.rows == was.rows and now.columns == was.columns and match (was.sheet, now.sheet) {
+    (some(before), some(after)) => destination(change, before) is some(moved) and moved == after
+    (before, after) => before is none and after is none
+  }
+}
+
+spec fn token_follows(change: SheetEdit, was: Token, now: Token) -> Bool {
+  :reference(target) = was else return identical(now, was)
+  if is_to_deleted_sheet(change, target) { return now is :constant(:error(:lost_reference)) }
+  now is :reference(written) and reference_follows(change, target, written)
+}
+
+spec fn tokens_follow(change: SheetEdit, was: [Token], now: [Token]) -> Bool {
+  now.size == was.size and every at in 0..was.size { token_follows(change, was[at], now[at]) }
+}
+
+spec fn block_follows(change: SheetEdit, was: Block, now: Block) -> Bool {
+  if now.area != was.area { return false }
+  :formula(tokens) = was.content else return identical(now.content, was.content)
+  now.content is :formula(written) and tokens_follow(change, tokens, written)
+}
+
+spec fn sheet_follows(change: SheetEdit, was: Sheet, now: Sheet) -> Bool {
+  now.name == was.name
+    and now.blocks.size == was.blocks.size
+    and every at in 0..was.blocks.size { block_follows(change, was.blocks[at], now.blocks[at]) }
+}
+
+// Each sheet that survives is in its new place, with all of its cells.
+spec fn sheets_follow(change: SheetEdit, was: [Sheet], now: [Sheet]) -> Bool {
+  every at, sheet in was {
+    if destination(change, at) is some(to) {
+      to < now.size and sheet_follows(change, sheet, now[to])
+    }
+  }
+}
+
+// A named area is listed just when this edit makes it #REF!.
+spec fn name_follows(change: SheetEdit, was: NamedArea, now: NamedArea, is_in_list: Bool) -> Bool {
+  if now.name != was.name { return false }
+  target = was.target else return now.target is none and not is_in_list
+  if is_to_deleted_sheet(change, target) { return now.target is none and is_in_list }
+  now.target is some(written) and reference_follows(change, target, written) and not is_in_list
+}
+
+spec fn names_follow(
+  change: SheetEdit,
+  was: [NamedArea],
+  now: [NamedArea],
+  names_lost: [Bool],
+) -> Bool {
+  now.size == was.size
+    and names_lost.size == was.size
+    and every at in 0..was.size { name_follows(change, was[at], now[at], names_lost[at]) }
+}
+
+spec fn is_lost(change: SheetEdit, names_lost: [Bool], token: Token) -> Bool {
+  (token is :reference(target) and is_to_deleted_sheet(change, target))
+    or (token is :name(name) and names_lost.get(name) == true)
+}
+
+// The entry is for this block, and has its new formula, all that it lost and nothing else.
+spec fn is_true_of(change: SheetEdit, names_lost: [Bool], block: Block, loss: Loss) -> Bool {
+  opaque
+
+  tokens = block.content.tokens()
+  loss.area == block.area
+    and loss.old_host == block.area.top_left()
+    and tokens_follow(change, tokens, loss.tokens)
+    and not loss.lost.is_empty()
+    and (every token in loss.lost { tokens.has(token) and is_lost(change, names_lost, token) })
+    and every token in tokens {
+      if is_lost(change, names_lost, token) { loss.lost.has(token) }
+    }
+}
+
+// If the block lost something, it has an entry. `sheet` is its sheet's new position.
+spec fn is_listed(
+  change: SheetEdit,
+  sheet: Int,
+  names_lost: [Bool],
+  block: Block,
+  losses: [Loss],
+) -> Bool {
+  if any token in block.content.tokens() { is_lost(change, names_lost, token) } {
+    any loss in losses {
+      loss.sheet == sheet and is_true_of(change, names_lost, block, loss)
+    }
+  }
+}
+
+spec fn lists_exactly(
+  change: SheetEdit,
+  sheets: [Sheet],
+  names_lost: [Bool],
+  losses: [Loss],
+) -> Bool {
+  (every at, sheet in sheets {
+    if destination(change, at) is some(to) {
+      every block in sheet.blocks { is_listed(change, to, names_lost, block, losses) }
+    }
+  })
+    and every loss in losses {
+      any at in 0..sheets.size {
+        destination(change, at) is some(to)
+          and to == loss.sheet
+          and any block in sheets[at].blocks { is_true_of(change, names_lost, block, loss) }
+      }
+    }
+}
