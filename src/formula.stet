@@ -34,6 +34,17 @@ pub type Token =
   | binary(Binary)
   | call(function: StringId, arguments: Size)
 
+// A part of a formula as it's written. A function's symbol is its name and its opening parenthesis.
+pub type Symbol =
+  | operand(Token)  // This is a constant, a reference or a name.
+  | prefix(Prefix)
+  | percent
+  | binary(Binary)
+  | function(StringId)
+  | open
+  | close
+  | comma
+
 // What a reference becomes when its cells are deleted. It's printed as #REF!.
 pub const lost_reference = Token.constant(:error(:lost_reference))
 

@@ -1,26 +1,48 @@
 // Turns postfix tokens back into text, with just the parentheses that their meaning needs. It
 // doesn't recurse, and takes time in proportion to the formula's size.
-import ./formula { Token }
+import ./formula { Symbol, Token }
 import ./grid { Area }
 import ./reference { Reference }
 import ./value { ErrorValue }
 import ./words
 import ./workbook { NamedArea, Workbook }
 
-// What's left to print: the expression that ends at a token, or some punctuation.
-type Task = expression(end: Size) | punctuation(Str)
+// What's left to write: the expression that ends at a token, or one symbol.
+type Task = expression(end: Size) | symbol(Symbol)
 
 // Spells the formula, without its =, as the first cell of `host` would show it.
 pub fn spell(book: Workbook, tokens: [Token], host: Area) -> Text {
+  var out = ""
+  for symbol in symbols(tokens) {
+    match symbol {
+      :operand(token) => out += spell_operand(book, token, host)
+      :prefix(sign) => out += sign.symbol
+      :percent => out += "%"
+      :binary(operator) => out += operator.symbol
+      :function(name) => out += "{book.strings[name]}("
+      :open => out += "("
+      :close => out += ")"
+      :comma => out += ","
+    }
+  }
+
+  out
+}
+
+// Puts a formula in the order that it's written in, and decides where its parentheses go.
+fn symbols(tokens: [Token]) -> List<Symbol> {
   require formula.is_expression(tokens)
 
   starts = expression_starts(tokens)
-  var out = "", tasks: List<Task> = [:expression(tokens.size - 1)]
+  var out = List<Symbol>(), tasks = List<Task>()
+  out.reserve(2 * tokens.size)
+  tasks.reserve(tokens.size)
+  tasks.push(:expression(tokens.size - 1))
   while tasks.pop() is some(task) {
     match task {
-      :punctuation(text) => out += text
+      :symbol(symbol) => out.push(symbol)
       :expression(end) => {
-        out += opening(book, tokens[end], host)
+        if opening(tokens[end]) is some(symbol) { out.push(symbol) }
         push_remainder(edit tasks, tokens, starts, end)
       }
     }
@@ -41,33 +63,31 @@ fn expression_starts(tokens: [Token]) -> List<Size> {
   starts
 }
 
-// Returns what a token prints before its first operand.
-fn opening(book: Workbook, token: Token, host: Area) -> Text {
+// Returns what a token has before its first operand.
+fn opening(token: Token) -> Symbol? {
   match token {
-    :constant(value) => value.spelled(book.strings)
-    :reference(target) => spell_reference(book, target, host)
-    :name(position) => book.names[position].name
-    :prefix(sign) => sign.symbol
-    :call(function, _) => "{book.strings[function]}("
-    :percent | :binary(_) => ""
+    :constant(_) | :reference(_) | :name(_) => :operand(token)
+    :prefix(sign) => :prefix(sign)
+    :call(function, _) => :function(function)
+    :percent | :binary(_) => none
   }
 }
 
 // Pushes a token's operands, and what goes between and after them, from last to first.
 fn push_remainder(edit tasks: List<Task>, tokens: [Token], starts: [Size], end: Size) {
   token = tokens[end]
-  if token is :percent { tasks.push(:punctuation("%")) }
-  if token is :call(_, _) { tasks.push(:punctuation(")")) }
+  if token is :percent { tasks.push(:symbol(:percent)) }
+  if token is :call(_, _) { tasks.push(:symbol(:close)) }
 
   var next = end
   for position in reverse 0..token.operand_count() {
     operand = next - 1
     is_wrapped = needs_parentheses(token, tokens[operand], position)
-    if is_wrapped { tasks.push(:punctuation(")")) }
+    if is_wrapped { tasks.push(:symbol(:close)) }
     tasks.push(:expression(operand))
-    if is_wrapped { tasks.push(:punctuation("(")) }
+    if is_wrapped { tasks.push(:symbol(:open)) }
     if position > 0 {
-      tasks.push(:punctuation(if token is :binary(operator) { operator.symbol } else { "," }))
+      tasks.push(:symbol(if token is :binary(operator) { :binary(operator) } else { :comma }))
     }
 
     next = starts[operand]
@@ -80,6 +100,15 @@ fn needs_parentheses(parent: Token, operand: Token, position: Int) -> Bool {
   if parent is :call(_, _) { return false }
   if position > 0 { return operand.precedence() <= parent.precedence() }
   operand.precedence() < parent.precedence()
+}
+
+fn spell_operand(book: Workbook, token: Token, host: Area) -> Text {
+  match token {
+    :constant(value) => value.spelled(book.strings)
+    :reference(target) => spell_reference(book, target, host)
+    :name(position) => book.names[position].name
+    else => panic("an operator has a symbol of its own")
+  }
 }
 
 // Spells what a named area stands for.
