@@ -69,11 +69,37 @@ pub fn Token.precedence(self) -> Int {
 
 // Returns true if every token finds its operands, and just one value is left at the end.
 pub fn is_expression(tokens: [Token]) -> Bool {
+  claim if result { start_of(tokens, tokens.size, 1) == 0 }
+
   var depth = 0
-  for token in tokens {
+  for at, token in tokens {
+    invariant depth >= 0 and start_of(tokens, at, depth) == 0
+
     if token.operand_count() > depth { return false }
     depth += 1 - token.operand_count()
   }
 
   depth == 1
+}
+
+// Returns where the `count` expressions that end just before `next` begin, or -1 if there aren't
+// that many.
+pub spec fn start_of(tokens: [Token], next: Int, count: Int) -> Int {
+  claim count <= 0 or result == -1 or 0 <= result < next
+  decreases next
+
+  if count <= 0 { return next }
+  if not (0 < next <= tokens.size) { return -1 }
+  start_of(tokens, next - 1, count - 1 + tokens[next - 1].operand_count())
+}
+
+pub proof fn starts_add_up(tokens: [Token], next: Int, earlier: Int, later: Int) {
+  require earlier >= 0, later >= 0
+  claim start_of(tokens, next, earlier + later)
+    == start_of(tokens, start_of(tokens, next, later), earlier)
+  decreases next
+
+  if later > 0 and 0 < next <= tokens.size {
+    starts_add_up(tokens, next - 1, earlier, later - 1 + tokens[next - 1].operand_count())
+  }
 }

@@ -1,6 +1,9 @@
 // Turns postfix tokens back into text, with just the parentheses that their meaning needs. It
 // doesn't recurse, and takes time in proportion to the formula's size.
-import ./formula { Symbol, Token }
+part printer_lemmas
+
+import ./formula { Symbol, Token, start_of, starts_add_up }
+import ./grammar { Reading, begin, binding, finish, pop, read, step }
 import ./grid { Area }
 import ./reference { Reference }
 import ./value { ErrorValue }
@@ -33,12 +36,17 @@ pub fn spell(book: Workbook, tokens: [Token], host: Area) -> Text {
 fn symbols(tokens: [Token]) -> List<Symbol> {
   require formula.is_expression(tokens)
 
+  // No parenthesis that's needed is left out: the symbols mean just what the tokens do.
+  claim grammar.means(result, tokens)
+
   starts = expression_starts(tokens)
   var out = List<Symbol>(), tasks = List<Task>()
   out.reserve(2 * tokens.size)
   tasks.reserve(tokens.size)
   tasks.push(:expression(tokens.size - 1))
   while tasks.pop() is some(task) {
+    invariant identical(out + to_come(tokens, tasks), written(tokens, tokens.size - 1))
+
     match task {
       :symbol(symbol) => out.push(symbol)
       :expression(end) => {
@@ -48,15 +56,26 @@ fn symbols(tokens: [Token]) -> List<Symbol> {
     }
   }
 
+  proof expression_reads_back(tokens, tokens.size - 1, grammar.unread(), 0)
   out
 }
 
 // For each token, returns where the expression that it ends begins.
 fn expression_starts(tokens: [Token]) -> List<Size> {
+  claim are_starts(tokens, result)
+
   var starts = List<Size>()
   for end, token in tokens {
+    invariant starts.size == end and are_starts(tokens, starts)
+
     var start = end
-    for _ in 0..token.operand_count() { start = starts[start - 1] }
+    for passed in 0..token.operand_count() {
+      invariant start == start_of(tokens, end, passed)
+
+      proof starts_add_up(tokens, end, 1, passed)
+      start = starts[start - 1]
+    }
+
     starts.push(start)
   }
 
@@ -75,12 +94,26 @@ fn opening(token: Token) -> Symbol? {
 
 // Pushes a token's operands, and what goes between and after them, from last to first.
 fn push_remainder(edit tasks: List<Task>, tokens: [Token], starts: [Size], end: Size) {
+  proved require are_starts(tokens, starts)
+
+  claim identical(
+    before(tokens[end]) + to_come(tokens, tasks),
+    written(tokens, end) + to_come(tokens, old tasks),
+  )
+
   token = tokens[end]
   if token is :percent { tasks.push(:symbol(:percent)) }
   if token is :call(_, _) { tasks.push(:symbol(:close)) }
 
   var next = end
   for position in reverse 0..token.operand_count() {
+    invariant identical(
+      operands(tokens, token, next, position) + to_come(tokens, tasks),
+      operands(tokens, token, end, token.operand_count())
+        + after(token)
+        + to_come(tokens, old tasks),
+    )
+
     operand = next - 1
     is_wrapped = needs_parentheses(token, tokens[operand], position)
     if is_wrapped { tasks.push(:symbol(:close)) }
