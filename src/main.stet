@@ -52,6 +52,14 @@ table Stage    | exit_code: u8 {
 
 type Failure { stage: Stage, message: Text }
 
+// No command changes its input. A file is only ever written whole, and only after finding that it's
+// not the one that was read.
+claim never uses files except [files.read, io.save]
+
+claim before io.save(out, _, _) {
+  last read_bytes(input) returned _ and io.is_same_file(input.path(), out) returned false
+}
+
 fn main() -> u8 {
   command = cli.read<Command>("rebook") catch e { return cli.report(e) }
   run(command) catch e {
@@ -132,6 +140,9 @@ fn find_sheet(book: Workbook, name: Str) -> Size {
 }
 
 fn edit_file(file: cli.File, out: Path, change: fn(Workbook) -> Outcome fails Failure) {
+  // Losses are only listed for a workbook that was saved.
+  claim before print_lines(_) { save returned _ }
+
   book = load(file)
   outcome = change(book)
   save(outcome.book, out, file.path())

@@ -57,6 +57,39 @@ test "the input can't be the output" with scenarios {
   })
 }
 
+test "no edit writes over its input" with scenarios {
+  command = each(
+    "insert-rows orders.rbk Orders 1",
+    "delete-columns orders.rbk Orders B",
+    "insert-sheet orders.rbk New",
+    "delete-sheet orders.rbk Setup",
+  )
+  with_orders(() => {
+    before = read_file_bytes("orders.rbk")
+    expect run_command("{command} -o ./orders.rbk")
+      == failure(2, "--out is the input, which is never changed")
+    expect read_file_bytes("orders.rbk") == before
+  })
+}
+
+test "nothing is listed if the new workbook can't be saved" with scenarios {
+  with_orders(() => {
+    expect run_command("delete-sheet orders.rbk Setup -o no/new")
+      == failure(3, "no/new: no such file or folder")
+  })
+}
+
+test "a damaged workbook isn't edited" with scenarios {
+  with_orders(() => {
+    var file = read_file_bytes("orders.rbk") else panic("it was built")
+    file[file.size / 2] ^= 1
+    write_file("orders.rbk", file)
+    expect run_command("delete-rows orders.rbk Orders 3 -o new")
+      == failure(1, "orders.rbk: it's damaged: its checksum is wrong")
+    expect read_file_bytes("new") is none
+  })
+}
+
 test "whatever fails, a build is written whole or not at all" with scenarios {
   with_orders(() => check_all_or_nothing("build orders.txt -o new", reads: ["print new"]))
 }
