@@ -33,6 +33,10 @@ expect error_in("sheet Sales\nsheet SALES") == "2:12: another sheet has this nam
 expect error_in("sheet S\nXFE1 1") == "2:1: expected a cell or a range, from A1 to XFD1048576"
 expect error_in("sheet S\nA1 \"open") == "2:4: this quote isn't closed"
 expect error_in("sheet S\nB2 1\nA1:C3 2") == "3:1: A1:C3 overlaps B2, from line 2"
+expect error_in("sheet S\nA1:C3 2\nB2 1") == "3:1: B2 overlaps A1:C3, from line 2"
+expect error_in("sheet S\nA1 -TRUE") == "2:5: expected a number"
+expect error_in("sheet S\nA1 bolts").starts_with("2:4: expected a number, quoted text")
+expect error_in("sheet S\nA1 =A1:2") == "2:5: A1 isn't a cell or a named area"
 expect error_in("sheet S\nA1 1 2").starts_with("2:6: ")
 expect error_in("sheet S\n\nA1 =1+*2") == "3:7: expected a value"
 
