@@ -57,3 +57,6 @@ test "separate blocks are listed apart, even if they agree" {
   expect listed("B1:C1 =$A$4; B2 =$A$4", :delete, "4")
     == ["S!B1:C1 lost cells of $A$4, now =#REF!", "S!B2 lost cells of $A$4, now =#REF!"]
 }
+
+expect listed("sheet 'Q1 plan'; A1 =S!A2", :delete, "2")
+  == ["'Q1 plan'!A1 lost cells of S!A2, now =#REF!"]

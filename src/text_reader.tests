@@ -25,6 +25,7 @@ test "cells are put in reading order, and comments are dropped" {
 }
 
 expect printed(read("")) == ""
+expect printed(read("sheet S\nA2 2\nXFD1 1")) == "sheet S\nXFD1 1\nA2 2"
 expect printed(read("sheet S\nA1 -0")) == "sheet S\nA1 0"
 
 expect error_in("A1 1") == "1:1: expected a sheet before its cells"
@@ -34,6 +35,10 @@ expect error_in("sheet S\nXFE1 1") == "2:1: expected a cell or a range, from A1 
 expect error_in("sheet S\nA1 \"open") == "2:4: this quote isn't closed"
 expect error_in("sheet S\nB2 1\nA1:C3 2") == "3:1: A1:C3 overlaps B2, from line 2"
 expect error_in("sheet S\nA1:C3 2\nB2 1") == "3:1: B2 overlaps A1:C3, from line 2"
+
+expect error_in("sheet S\nA1 " + each(`"\41}"`, `"\u{41`))
+  .contains(`expected \\, \n, \t or \u{HEX}`)
+
 expect error_in("sheet S\nA1 -TRUE") == "2:5: expected a number"
 expect error_in("sheet S\nA1 bolts").starts_with("2:4: expected a number, quoted text")
 expect error_in("sheet S\nA1 =A1:2") == "2:5: A1 isn't a cell or a named area"
