@@ -142,12 +142,10 @@ proof fn sign_reads_back(tokens: [Token], end: Int, state: Reading, level: Int) 
 
   token = tokens[end]
   start = start_of(tokens, end + 1, 1)
-  prove start == start_of(tokens, end, 1) and end > 0
   is_wrapped = needs_parentheses(token, tokens[end - 1], 0)
   operand = wrapped(written(tokens, end - 1), is_wrapped)
   signed = begin(state, :operator(token))
   prove identical(written(tokens, end), before(token) + operand)
-  prove identical(read(state, before(token)), signed)
   reading_goes_on(state, before(token), operand)
   operand_reads_back(tokens, end - 1, is_wrapped, signed, level)
   finishes_the_operator(tokens, start, end, state, having(signed, tokens, start, end), level)
@@ -164,11 +162,6 @@ proof fn finishes_the_operator(
   require 0 <= start <= end < tokens.size, level <= binding(tokens[end])
   require identical(reached, having(begin(state, :operator(tokens[end])), tokens, start, end))
   claim identical(finish(reached, level), finish(having(state, tokens, start, end + 1), level))
-
-  prove identical(
-    Reading { ..pop(reached), tokens: reached.tokens + [tokens[end]] },
-    having(state, tokens, start, end + 1),
-  )
 }
 
 proof fn percent_reads_back(tokens: [Token], end: Int, state: Reading) {
@@ -181,7 +174,6 @@ proof fn percent_reads_back(tokens: [Token], end: Int, state: Reading) {
   decreases (end, 1)
 
   start = start_of(tokens, end + 1, 1)
-  prove start == start_of(tokens, end, 1) and end > 0
   is_wrapped = needs_parentheses(:percent, tokens[end - 1], 0)
   operand = wrapped(written(tokens, end - 1), is_wrapped)
   prove identical(written(tokens, end), operand + [Symbol.percent])

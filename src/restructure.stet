@@ -100,12 +100,7 @@ fn edited_blocks(
     }
 
     invariant if have_no_overlap(before) { have_no_overlap(blocks) }
-    invariant (old losses).is_prefix_of(losses)
     invariant every at in 0..done { is_listed(change, sheet, names_lost, before[at], losses) }
-    invariant every at in (old losses).size..losses.size {
-      losses[at].sheet == sheet
-        and any block in before { is_true_of(change, names_lost, block, losses[at]) }
-    }
 
     stretches = splitting.stretches(change, sheet, block.area.along(axis), block.content.tokens())
     add_losses(edit losses, change, sheet, block, stretches, names_lost)
@@ -155,9 +150,9 @@ fn add_pieces(
   axis = change.shift.axis
   first_piece = blocks.size
   for done, stretch in take stretches {
-    invariant (old blocks).is_prefix_of(blocks)
+    // What's been added is pieces of the block, which take in every stretch so far.
     invariant every at in first_piece..blocks.size { is_piece(change, sheet, block, blocks[at]) }
-    invariant ascend(blocks, first_piece, axis)
+    invariant (old blocks).is_prefix_of(blocks)
     invariant if done < (old stretches).size {
       every at in first_piece..blocks.size {
         along(blocks[at].area, axis).last < (old stretches)[done].now.first

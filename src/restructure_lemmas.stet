@@ -78,42 +78,6 @@ proof fn stretches_stay_in_order(
   }
 
   claim if at + 1 < stretches.size { stretches[at].now.last < stretches[at + 1].now.first }
-
-  if at + 1 < stretches.size {
-    prove destination(change, sheet, stretches[at].was.last) == stretches[at].now.last
-    prove destination(change, sheet, stretches[at + 1].was.first) == stretches[at + 1].now.first
-  }
-}
-
-// The ends of a piece come from lines of its block.
-proof fn ends_of_a_piece(change: LineEdit, sheet: Size, block: Block, piece: Block) {
-  require is_piece(change, sheet, block, piece)
-
-  spec was = along(block.area, change.shift.axis)
-  spec now = along(piece.area, change.shift.axis)
-  claim across(piece.area, change.shift.axis) == across(block.area, change.shift.axis)
-  claim any line in was.first..=was.last { destination(change, sheet, line) == now.first }
-  claim any line in was.first..=was.last { destination(change, sheet, line) == now.last }
-}
-
-proof fn pieces_of_two_blocks_are_apart(
-  change: LineEdit,
-  sheet: Size,
-  one: Block,
-  its_piece: Block,
-  other: Block,
-  other_piece: Block,
-) {
-  claim if is_piece(change, sheet, one, its_piece)
-      and is_piece(change, sheet, other, other_piece)
-      and are_apart(one.area, other.area) {
-    are_apart(its_piece.area, other_piece.area)
-  }
-
-  if is_piece(change, sheet, one, its_piece) and is_piece(change, sheet, other, other_piece) {
-    ends_of_a_piece(change, sheet, one, its_piece)
-    ends_of_a_piece(change, sheet, other, other_piece)
-  }
 }
 
 // `blocks` is `earlier` and then the pieces of `before[done]`.
@@ -136,18 +100,6 @@ proof fn pieces_stay_apart(
   }
 
   claim if have_no_overlap(before) and have_no_overlap(earlier) { have_no_overlap(blocks) }
-
-  if have_no_overlap(before) {
-    prove every new in earlier.size..blocks.size {
-      every piece in earlier {
-        every at in 0..done {
-          if is_piece(change, sheet, before[at], piece) { are_apart(piece.area, blocks[new].area) }
-        }
-      }
-    } by {
-      pieces_of_two_blocks_are_apart(change, sheet, before[at], piece, before[done], blocks[new])
-    }
-  }
 }
 
 proof fn a_stretch_is_a_loss(

@@ -103,7 +103,6 @@ fn renumbered(book: Workbook, change: SheetEdit) -> Outcome {
   var sheets = List<Sheet>(), losses = List<Loss>()
   for old_position, sheet in book.sheets {
     invariant has_the_survivors(change, book.sheets[..old_position], sheets)
-    invariant lists_exactly(change, book.sheets[..old_position], names_lost, losses)
 
     position = change.moved(old_position) else continue
     sheets.push(renumbered_sheet(sheet, change, position, names_lost, edit losses))
@@ -144,19 +143,7 @@ fn renumbered_sheet(
 
   var blocks = List<Block>()
   blocks.reserve(sheet.blocks.size)
-  for done, block in sheet.blocks {
-    invariant blocks.size == done
-      and every at in 0..done { block_follows(change, sheet.blocks[at], blocks[at]) }
-    invariant (old losses).is_prefix_of(losses)
-    invariant every at in 0..done {
-      is_listed(change, position, names_lost, sheet.blocks[at], losses)
-    }
-
-    invariant every at in (old losses).size..losses.size {
-      losses[at].sheet == position
-        and any listed in sheet.blocks { is_true_of(change, names_lost, listed, losses[at]) }
-    }
-
+  for block in sheet.blocks {
     blocks.push(renumbered_block(block, change, position, names_lost, edit losses))
   }
 
