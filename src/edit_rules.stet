@@ -5,11 +5,12 @@ import ./formula { Token }
 import ./grid { Area, Axis, Interval, Line }
 import ./reference { Reference }
 import ./restructure { Loss }
-import ./workbook { Block, Content, NamedArea, Sheet }
+import ./workbook { Block, Content, NamedArea, Sheet, tokens_of }
 
 // Returns where a line goes, or none if it's gone or was never on the sheet.
 pub spec fn destination(change: LineEdit, sheet: Size, line: Line) -> Line? {
-  if line <= change.shift.axis.size { change.moved(sheet, line) } else { none }
+  if line > change.shift.axis.size { return none }
+  if sheet != change.sheet { line } else { change.shift.moved(line) }
 }
 
 // A reference follows its cells, or is written as #REF! if they're all gone. No other token
@@ -165,7 +166,7 @@ pub spec fn is_true_of(change: LineEdit, names_lost: [Bool], block: Block, loss:
 
   axis = change.shift.axis
   (was, now) = (along(block.area, axis), along(loss.area, axis))
-  tokens = block.content.tokens()
+  tokens = tokens_of(block.content)
   not loss.lost.is_empty()
     and across(loss.area, axis) == across(block.area, axis)
     and across(loss.old_host, axis).first == across(block.area, axis).first
@@ -195,9 +196,10 @@ pub spec fn is_listed(
 ) -> Bool {
   was = along(block.area, change.shift.axis)
   every line in was.first..=was.last {
-    if destination(change, sheet, line) is some(new_line) and any token in block.content.tokens() {
-      is_lost(change, Host { sheet, line }, names_lost, token)
-    } {
+    if destination(change, sheet, line) is some(new_line)
+        and any token in tokens_of(block.content) {
+          is_lost(change, Host { sheet, line }, names_lost, token)
+        } {
       any loss in losses {
         loss.sheet == sheet
           and along(loss.area, change.shift.axis).has(new_line)

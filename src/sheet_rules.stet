@@ -80,7 +80,7 @@ spec fn is_lost(change: SheetEdit, names_lost: [Bool], token: Token) -> Bool {
 spec fn is_true_of(change: SheetEdit, names_lost: [Bool], block: Block, loss: Loss) -> Bool {
   opaque
 
-  tokens = block.content.tokens()
+  tokens = workbook.tokens_of(block.content)
   loss.area == block.area
     and loss.old_host == block.area.top_left()
     and tokens_follow(change, tokens, loss.tokens)
@@ -99,7 +99,7 @@ spec fn is_listed(
   block: Block,
   losses: [Loss],
 ) -> Bool {
-  if any token in block.content.tokens() { is_lost(change, names_lost, token) } {
+  if any token in workbook.tokens_of(block.content) { is_lost(change, names_lost, token) } {
     any loss in losses {
       loss.sheet == sheet and is_true_of(change, names_lost, block, loss)
     }

@@ -34,6 +34,11 @@ pub fn Content.tokens(self) -> [Token] {
   }
 }
 
+// Claims use this in place of `tokens`, so that a slip there can't hide a loss from them too.
+pub spec fn tokens_of(content: Content) -> [Token] {
+  if content is :formula(tokens) { tokens } else { [] }
+}
+
 // A constant stays as it is.
 pub fn Content.with_tokens(self, take tokens: List<Token>) -> Content {
   match self {
