@@ -135,7 +135,8 @@ fn needs_parentheses(parent: Token, operand: Token, position: Int) -> Bool {
   operand.precedence() < parent.precedence()
 }
 
-fn spell_operand(book: Workbook, token: Token, host: Area) -> Text {
+// Spells a constant, a reference or a name.
+pub fn spell_operand(book: Workbook, token: Token, host: Area) -> Text {
   match token {
     :constant(value) => value.spelled(book.strings)
     :reference(target) => spell_reference(book, target, host)

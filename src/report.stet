@@ -28,6 +28,6 @@ pub fn print<E>(before: Workbook, outcome: Outcome, print_line: fn(Str) fails E)
 }
 
 fn what_was_lost(before: Workbook, loss: Loss) -> Text {
-  spelled = loss.lost.map(token => formula_printer.spell(before, [token], loss.old_host))
+  spelled = loss.lost.map(token => formula_printer.spell_operand(before, token, loss.old_host))
   Set.of(spelled).keys().join(" and ")
 }
