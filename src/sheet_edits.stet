@@ -141,12 +141,8 @@ fn renumbered_sheet(
       and any block in sheet.blocks { is_true_of(change, names_lost, block, losses[at]) }
   }
 
-  var blocks = List<Block>()
-  blocks.reserve(sheet.blocks.size)
-  for block in sheet.blocks {
-    blocks.push(renumbered_block(block, change, position, names_lost, edit losses))
-  }
-
+  blocks =
+    sheet.blocks.map(block => renumbered_block(block, change, position, names_lost, edit losses))
   Sheet { name: sheet.name, blocks }
 }
 
