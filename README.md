@@ -35,24 +35,51 @@ It exits with 0 if it did the job, even if formulas lost cells, with 1 if the in
 refused, with 2 for a bad command line or a file that can't be read, and with 3 if output was lost.
 
 ## What's proved
-- Rewriting a reference for a row or column edit keeps every cell that it covered and that survives,
-  and takes in no other cell that existed before. If all its cells are gone, it's lost. Its sheet,
-  its other axis and its `$` signs don't change.
-- Such a reference counts as a loss exactly when one of its lines is gone. That leaves out whole
-  columns in a row edit and whole rows in a column edit, which are only tested.
-- Cutting a block into stretches drops no surviving row or column, and gives each its right place,
-  and the formula and the lost references that it would have had alone.
-- Renumbering a reference for a sheet edit finds the same sheet, or loses it if that was deleted.
-- The function that saves a workbook does so only after finding that the output isn't the input.
+These hold for every workbook in memory, whenever the edit or the printing finishes. That they
+never crash is only tested.
+
+**Row and column edits** (src/following.stet and src/edit_rules.stet)
+- A reference keeps every cell that it covered and that survives, and takes in no other cell that
+  existed before. If all its cells are gone, it's written as `#REF!`. Its sheet, its other axis and
+  its `$` signs don't change. A named area changes as a fixed reference to its cells would.
+- The new workbook has every cell that survives, in its new place, and no other. Each has its old
+  constant, or the formula that it would have had on its own, however its block was split or joined.
+  Blocks that didn't overlap still don't.
+- Every formula and named area that lost cells is in the list of losses, and no other is. A formula's
+  entry has just what it lost, and its new formula.
+- An edit is refused just when it would push a stored cell off the sheet.
+
+**Sheet edits** (src/sheet_rules.stet)
+- Every other sheet keeps its name, its order and its cells. A reference or a named area keeps its
+  cells and finds the same sheet, or is written as `#REF!` if that was deleted.
+- The list of losses is exact here too. An insertion loses nothing, and what was already `#REF!`
+  isn't listed again.
+
+**Printing** (src/grammar.stet)
+- A formula keeps every parenthesis that it needs: read by FORMAT.md's rules, its operands, operators
+  and parentheses give back the stored tokens. The proof stops before those symbols become text, and
+  it's about FORMAT.md's rules and not about the parser.
+
+**Files** (src/main.stet and src/file_reader.stet)
+- A file is only written by an all-or-nothing save, after finding that it isn't the input. An edit's
+  losses are only listed once it's saved.
+
+## What's checked each time that a file is read
+Its checksum, its directory, and its names, blocks and tokens. It's proved that no workbook gets past
+a wrong checksum, and no sheet past a wrong offset or size in its entry. The other checks are only
+tested, each with a file that's forged to fail it. The proofs of the edits rely on two of them: that
+blocks don't overlap, and that a named area is fixed and has a sheet.
 
 ## What's only tested
-- Applying those steps to a whole workbook: writing `#REF!` for a lost reference, joining the
-  stretches that agree, named areas and the list of losses. Row and column edits are compared with a
-  cell-by-cell model on 5,000 workbooks.
-- Printed formulas read back the same, and have no spare parentheses: for nestings of any three
-  operators, and for generated formulas.
-- Both formats, files that are damaged or forged, and saving through a crash or a failing disk.
+- Turning a command line into an edit, and the list of losses into text. Also that no cell is listed
+  twice, and that a block is split no more than it has to be.
+- An edit together with reading, writing and printing its workbook. Two models check it cell by cell:
+  one on 5,000 single row and column edits, and one on 1,000 series of six edits of every kind, where
+  it checks the printed report too.
+- Printed text builds the same workbook again: for nestings of any three operators, every pair of
+  kinds of operand, every character in a string, awkward names, and generated formulas. A formula has
+  no spare parentheses.
+- Both formats, files that are cut short or have a bit flipped, an output that's a link to the input,
+  and saving through a crash or a failing disk.
 - Workbooks that fill a sheet. They're held in memory: editing three million separate cells took
   about 2 seconds and 1.8 GB. A block costs the same whatever its size, unless it has to be split.
-
-Each time a workbook is read, its checksum, offsets, blocks and tokens are checked.
