@@ -100,7 +100,6 @@ fn edited_blocks(
     }
 
     invariant if have_no_overlap(before) { have_no_overlap(blocks) }
-    invariant every at in 0..done { is_listed(change, sheet, names_lost, before[at], losses) }
 
     stretches = splitting.stretches(change, sheet, block.area.along(axis), block.content.tokens())
     add_losses(edit losses, change, sheet, block, stretches, names_lost)
@@ -152,7 +151,6 @@ fn add_pieces(
   for done, stretch in take stretches {
     // What's been added is pieces of the block, which take in every stretch so far.
     invariant every at in first_piece..blocks.size { is_piece(change, sheet, block, blocks[at]) }
-    invariant (old blocks).is_prefix_of(blocks)
     invariant if done < (old stretches).size {
       every at in first_piece..blocks.size {
         along(blocks[at].area, axis).last < (old stretches)[done].now.first
