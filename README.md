@@ -35,8 +35,8 @@ It exits with 0 if it did the job, even if formulas lost cells, with 1 if the in
 refused, with 2 for a bad command line or a file that can't be read, and with 3 if output was lost.
 
 ## What's proved
-These hold for every workbook in memory, whenever the edit or the printing finishes. That they
-never crash is only tested.
+These hold for every workbook in memory, whenever the edit or the printing finishes. That they never
+crash is only tested.
 
 **Row and column edits** (src/following.stet and src/edit_rules.stet)
 - A reference keeps every cell that it covered and that survives, and takes in no other cell that
@@ -45,8 +45,8 @@ never crash is only tested.
 - The new workbook has every cell that survives, in its new place, and no other. Each has its old
   constant, or the formula that it would have had on its own, however its block was split or joined.
   Blocks that didn't overlap still don't.
-- Every formula and named area that lost cells is in the list of losses, and no other is. A formula's
-  entry has just what it lost, and its new formula.
+- Every formula and named area that lost cells is in the list of losses, and no other is. A
+  formula's entry has just what it lost, and its new formula.
 - An edit is refused just when it would push a stored cell off the sheet.
 
 **Sheet edits** (src/sheet_rules.stet)
@@ -56,30 +56,30 @@ never crash is only tested.
   isn't listed again.
 
 **Printing** (src/grammar.stet)
-- A formula keeps every parenthesis that it needs: read by FORMAT.md's rules, its operands, operators
-  and parentheses give back the stored tokens. The proof stops before those symbols become text, and
-  it's about FORMAT.md's rules and not about the parser.
+- A formula keeps every parenthesis that it needs: read by FORMAT.md's rules, its operands,
+  operators and parentheses give back the stored tokens. The proof stops before those symbols become
+  text, and it's about FORMAT.md's rules and not about the parser.
 
 **Files** (src/main.stet and src/file_reader.stet)
 - A file is only written by an all-or-nothing save, after finding that it isn't the input. An edit's
   losses are only listed once it's saved.
 
 ## What's checked each time that a file is read
-Its checksum, its directory, and its names, blocks and tokens. It's proved that no workbook gets past
-a wrong checksum, and no sheet past a wrong offset or size in its entry. The other checks are only
-tested, each with a file that's forged to fail it. The proofs of the edits rely on two of them: that
-blocks don't overlap, and that a named area is fixed and has a sheet.
+Its checksum, its directory, and its names, blocks and tokens. It's proved that no workbook gets
+past a wrong checksum, and no sheet past a wrong offset or size in its entry. The other checks are
+only tested, each with a file that's forged to fail it. The proofs of the edits rely on two of them:
+that blocks don't overlap, and that a named area is fixed and has a sheet.
 
 ## What's only tested
 - Turning a command line into an edit, and the list of losses into text. Also that no cell is listed
   twice, and that a block is split no more than it has to be.
-- An edit together with reading, writing and printing its workbook. Two models check it cell by cell:
-  one on 5,000 single row and column edits, and one on 1,000 series of six edits of every kind, where
-  it checks the printed report too.
+- An edit together with reading, writing and printing its workbook. Two models check it cell by
+  cell: one on 5,000 single row and column edits, and one on 1,000 series of six edits of every
+  kind, where it checks the printed report too.
 - Printed text builds the same workbook again: for nestings of any three operators, every pair of
-  kinds of operand, every character in a string, awkward names, and generated formulas. A formula has
-  no spare parentheses.
-- Both formats, files that are cut short or have a bit flipped, an output that's a link to the input,
-  and saving through a crash or a failing disk.
+  kinds of operand, every character in a string, awkward names, and generated formulas. A formula
+  has no spare parentheses.
+- Both formats, files that are cut short or have a bit flipped, an output that's a link to the
+  input, and saving through a crash or a failing disk.
 - Workbooks that fill a sheet. They're held in memory: editing three million separate cells took
   about 2 seconds and 1.8 GB. A block costs the same whatever its size, unless it has to be split.
