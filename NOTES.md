@@ -35,6 +35,8 @@
 - A deleted formula isn't listed. Nor is one that merely depends on a listed formula.
 - The last sheet can be deleted, which leaves a workbook with none.
 - An existing output file is replaced, unless it's the input. The losses are listed after it's saved.
+- If the output is standard output, as with `-o /dev/stdout`, the losses are listed on standard
+  error. If it's both of those, the edit is refused, unless it's a terminal or `/dev/null`.
 - A string that nothing uses any more is left out of the new file.
 - A function's name is stored with a to z in capitals. Neither it nor its arguments are checked.
 - There are no array constants, empty arguments, or union and intersection operators.

@@ -52,6 +52,8 @@ table Stage    | exit_code: u8 {
 
 type Failure { stage: Stage, message: Text }
 
+type Stream = stdout | stderr
+
 // No command changes its input. A file is only ever written whole, and only after finding that it's
 // not the one that was read.
 claim never uses files except [files.read, io.save]
@@ -78,7 +80,8 @@ fn run(command: Command) {
     :print(file, options) => {
       book = load(file)
       print_lines(
-        line => text_printer.print(book, if options.cells { :cells } else { :blocks }, line)
+        :stdout,
+        line => text_printer.print(book, if options.cells { :cells } else { :blocks }, line),
       )
     }
     :insert_rows(file, sheet, rows, output) =>
@@ -141,12 +144,28 @@ fn find_sheet(book: Workbook, name: Str) -> Size {
 
 fn edit_file(file: cli.File, out: Path, change: fn(Workbook) -> Outcome fails Failure) {
   // Losses are only listed for a workbook that was saved.
-  claim before print_lines(_) { save returned _ }
+  claim before print_lines(_, _) { save returned _ }
 
   book = load(file)
   outcome = change(book)
+  stream = stream_for_losses(out)  // This has to come first, since a save replaces the file.
   save(outcome.book, out, file.path())
-  print_lines(line => report.print(book, outcome, line))
+  print_lines(stream, line => report.print(book, outcome, line))
+}
+
+// The list mustn't go where the workbook does, as standard output would with -o /dev/stdout.
+fn stream_for_losses(out: Path) -> Stream {
+  {
+    // A terminal or /dev/null keeps no workbook to spoil.
+    if io.stat(out)?.kind is some(:char_device) { return :stdout }
+    if not io.is_same_file(out, "/dev/stdout") { return :stdout }
+    if not io.is_same_file(out, "/dev/stderr") { return :stderr }
+  } catch io.Error(e) {
+    fail Failure { stage: :output_lost, message: e.unquoted() }
+  }
+
+  message = "--out is where both output and errors go, so losses could not be listed"
+  fail Failure { stage: :cannot_start, message }
 }
 
 fn read_bytes(file: cli.File) -> List<u8> {
@@ -185,8 +204,15 @@ fn save(book: Workbook, out: Path, input: Path) {
   }
 }
 
-fn print_lines(fill: fn(fn(Str) fails io.Error) fails io.Error) {
-  io.with_stdout(add => fill(line => add("{line}\n"))) catch e {
+fn print_lines(stream: Stream, fill: fn(fn(Str) fails io.Error) fails io.Error) {
+  {
+    match stream {
+      :stdout => io.with_stdout(add => fill(line => add("{line}\n")))
+      :stderr => fill(line => {
+        if Stderr.write("{line}\n") is :failed(reason) { fail io.error("/dev/stderr", reason) }
+      })
+    }
+  } catch e {
     fail Failure { stage: :output_lost, message: "the output is incomplete: {e.text()}" }
   }
 }
