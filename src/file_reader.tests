@@ -183,3 +183,5 @@ test "a negative zero prints as something that builds the same again" {
   text = "sheet S\n" + read_cells(each("", "2001") + "01 0000000000000080")
   expect printed(text_reader.read(text)) == text
 }
+
+expect printed(decode(forged("00", "00", [("S", "00"), ("S ", "00")]))) == "sheet S\nsheet 'S '"

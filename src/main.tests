@@ -157,3 +157,11 @@ test "sheets are inserted and deleted" with scenarios {
     expect read_file_bytes("c") is some(file) and not file.contains("Tax")
   })
 }
+
+test "a sheet isn't deleted by a name that has an extra space" with scenarios {
+  with_orders(() => {
+    expect run_command("delete-sheet orders.rbk 'Setup ' -o new")
+      == failure(1, "there's no sheet named 'Setup '")
+    expect read_file_bytes("new") is none
+  })
+}
