@@ -33,6 +33,8 @@
   range's ends keep the order that they were written in.
 - A named area whose cells are all deleted stays, as `#REF!`, and formulas keep using its name.
 - A deleted formula isn't listed. Nor is one that merely depends on a listed formula.
+- Spaces count in a sheet's name, even at its ends. `Größe` and `GRÖSSE` differ only in case, and
+  an accented letter is the same whether it's stored as one character or two.
 - The last sheet can be deleted, which leaves a workbook with none.
 - An existing output file is replaced, unless it's the input. The losses are listed after it's saved.
 - If the output is standard output, as with `-o /dev/stdout`, the losses are listed on standard

@@ -78,5 +78,6 @@ pub fn read_sheet_label(edit input: Scanner) -> Text {
   read_quoted(edit input, "'") else read_word(edit input)
 }
 
-// Two sheets, or two named areas, can't have names that differ only in case.
-pub fn key(name: Str) -> Text { unicode.name_key(name) }
+// Names are the same if they differ only in case, or in how an accent is stored. Spaces count, even
+// at the ends, where unicode.name_key would drop them.
+pub fn key(name: Str) -> Text { unicode.nfc(unicode.fold_full(unicode.nfd(name))) }
