@@ -73,3 +73,6 @@ expect error_in(each("name Tax2027 = #REF!", "name true = #REF!", "name = #REF!"
 
 expect error_in("name a = #REF!\nname A = #REF!") == "2:7: another area has this name"
 expect error_in("name a = B2") == "1:10: expected a sheet and a range, as in Sales!B2:B9"
+
+expect error_in("sheet S\nA12.5") == "2:1: expected a cell or a range, from A1 to XFD1048576"
+expect error_in("sheet_1") == "1:1: expected a sheet before its cells"
