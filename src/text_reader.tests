@@ -76,3 +76,15 @@ expect error_in("name a = B2") == "1:10: expected a sheet and a range, as in Sal
 
 expect error_in("sheet S\nA12.5") == "2:1: expected a cell or a range, from A1 to XFD1048576"
 expect error_in("sheet_1") == "1:1: expected a sheet before its cells"
+
+test "no character of a word can stand for the space after a statement's first" {
+  (first, rest) = each(("sheet", "x"), ("name", "x = #REF!"), ("A1", "5"), ("A1:B2", "5"))
+  for code in 0..0x110000 {
+    if Char.of(u32(code)) is some(c) and words.continues_word(c) {
+      expect read("sheet S\n{first}{c}{rest}") fails ParseError { .. }
+    }
+  }
+}
+
+// A symbol ends the first word, so it needs no space before it.
+expect printed(read("sheet'S'\nA1=B1\nA2-5\nA3\"x\"")) == "sheet S\nA1 =B1\nA2 -5\nA3 \"x\""
