@@ -6,8 +6,6 @@ import ./value { ErrorValue, StringPool, Value }
 import ./words
 import ./workbook { Block, NamedArea, Sheet, Workbook }
 
-const area_bytes = ascii_set_where(byte => byte.is_letter() or byte.is_digit() or byte == ':')
-
 // A sheet as it was written, with the number of each block's line.
 type Draft { name: Text, blocks: List<(Block, Int)> = [] }
 
@@ -15,9 +13,9 @@ pub fn read(text: Str) -> Workbook {
   scope = read_declarations(text)
   var strings = StringPool.new(), names = List<NamedArea>(), drafts = List<Draft>()
   each_statement(text, (edit input, line) => {
-    if input.eat_keyword("sheet", area_bytes) {
+    if eat_keyword(edit input, "sheet") {
       drafts.push(Draft { name: read_sheet_name(edit input) })
-    } else if input.eat_keyword("name", area_bytes) {
+    } else if eat_keyword(edit input, "name") {
       names.push(read_named_area(edit input, scope))
     } else {
       edit draft = drafts.last() else fail input.error("expected a sheet before its cells")
@@ -36,10 +34,10 @@ pub fn read(text: Str) -> Workbook {
 fn read_declarations(text: Str) -> Scope {
   var scope = Scope {}
   each_statement(text, (edit input, _) => {
-    if input.eat_keyword("sheet", area_bytes) {
+    if eat_keyword(edit input, "sheet") {
       name = read_sheet_name(edit input)
       if not declare(edit scope.sheets, name) { fail input.error("another sheet has this name") }
-    } else if input.eat_keyword("name", area_bytes) {
+    } else if eat_keyword(edit input, "name") {
       name = read_area_name(edit input)
       if not declare(edit scope.names, name) { fail input.error("another area has this name") }
     }
@@ -61,6 +59,18 @@ fn each_statement(text: Str, handle: fn(edit Scanner, Int) fails ParseError) {
     if input.skip_to_token() is none | some('#') { continue }
     handle(edit input, index + 1) catch e { fail ParseError { ..e, line: index + 1 } }
   }
+}
+
+// A statement begins with a keyword or a range. It's read whole, so A12.5 can't pass for A12 .5.
+fn read_first_word(edit input: Scanner) -> Str {
+  input.eat_chars_while(c => words.continues_word(c) or c == ':')
+}
+
+fn eat_keyword(edit input: Scanner, keyword: Str) -> Bool {
+  var ahead = input
+  if read_first_word(edit ahead) != keyword { return false }
+  input = ahead
+  true
 }
 
 fn read_sheet_name(edit input: Scanner) -> Text {
@@ -100,7 +110,7 @@ fn read_named_area(edit input: Scanner, scope: Scope) -> NamedArea {
 
 fn read_block(edit input: Scanner, scope: Scope, edit strings: StringPool) -> Block {
   start = input.offset()
-  area = grid.parse_area(input.eat_while(area_bytes))
+  area = grid.parse_area(read_first_word(edit input))
     else fail input.error_at(start, "expected a cell or a range, from A1 to XFD1048576")
   if input.eat_token("=") {
     return Block {
