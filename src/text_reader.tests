@@ -88,3 +88,5 @@ test "no character of a word can stand for the space after a statement's first" 
 
 // A symbol ends the first word, so it needs no space before it.
 expect printed(read("sheet'S'\nA1=B1\nA2-5\nA3\"x\"")) == "sheet S\nA1 =B1\nA2 -5\nA3 \"x\""
+
+expect error_in("# Prices\rsheet S\rA1 1\r") == "1:9: expected a line to end with LF or CR LF"
