@@ -90,3 +90,19 @@ test "no character of a word can stand for the space after a statement's first" 
 expect printed(read("sheet'S'\nA1=B1\nA2-5\nA3\"x\"")) == "sheet S\nA1 =B1\nA2 -5\nA3 \"x\""
 
 expect error_in("# Prices\rsheet S\rA1 1\r") == "1:9: expected a line to end with LF or CR LF"
+
+test "whatever its lines end with, a text is refused or has all of its statements" {
+  var text = "", has_lone_return = false
+  for line in ["# Prices", "sheet S", "A1 =B1", "  # Tax", "A2 2"] {
+    ending = each("\n", "\r\n", "\r\r\n", "\r")
+    if ending == "\r" { has_lone_return = true }
+    text += "{line}{ending}"
+  }
+
+  book = read(text) catch _ {
+    expect has_lone_return
+    return
+  }
+
+  expect printed(book) == "sheet S\nA1 =B1\nA2 2"
+}
