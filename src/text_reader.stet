@@ -56,8 +56,19 @@ fn declare(edit positions: Map<Text, Size>, name: Str) -> Bool {
 fn each_statement(text: Str, handle: fn(edit Scanner, Int) fails ParseError) {
   for index, line in text.trim_prefix("\u{feff}").lines() {
     var input = scan.new(line)
-    if input.skip_to_token() is none | some('#') { continue }
-    handle(edit input, index + 1) catch e { fail ParseError { ..e, line: index + 1 } }
+    first = input.skip_to_token() else continue
+    {
+      if first == '#' { check_comment(input) } else { handle(edit input, index + 1) }
+    } catch e {
+      fail ParseError { ..e, line: index + 1 }
+    }
+  }
+}
+
+// A lone CR doesn't end a line, so the statements after one would be taken for more of the comment.
+fn check_comment(input: Scanner) {
+  if input.rest.trim_end().find('\r') is some(at) {
+    fail input.error_at(input.offset() + at, "expected a line to end with LF or CR LF")
   }
 }
 
