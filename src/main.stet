@@ -143,8 +143,9 @@ fn find_sheet(book: Workbook, name: Str) -> Size {
 }
 
 fn edit_file(file: cli.File, out: Path, change: fn(Workbook) -> Outcome fails Failure) {
-  // Losses are only listed for a workbook that was saved.
+  // Losses are only listed for a workbook that was saved, and no edit succeeds without that step.
   claim before print_lines(_, _) { save returned _ }
+  claim if succeeds { print_lines returned _ }
 
   book = load(file)
   outcome = change(book)
@@ -192,6 +193,9 @@ fn load(file: cli.File) -> Workbook {
 fn save(book: Workbook, out: Path, input: Path) {
   // The input is never overwritten.
   claim before io.save(path, _, _) { io.is_same_file(input, path) returned false }
+
+  // It only returns if the file was saved.
+  claim if succeeds { io.save(out, _, _) returned _ }
 
   {
     if io.is_same_file(input, out) {
