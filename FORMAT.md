@@ -1,8 +1,8 @@
 # The two forms of a workbook
 
 ## Text
-UTF-8, with one statement on each line. Lines end with LF or CR LF. Blank lines, and lines that begin
-with `#`, are ignored.
+UTF-8, with one statement on each line. Lines end with LF or CR LF. Blank lines, and lines that
+begin with `#`, are ignored.
 
 | Statement | Meaning |
 |-|-|

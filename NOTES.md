@@ -10,6 +10,16 @@
   values, and values are never calculated, so numbers and strings there stay as they are.
 - **May a reference span sheets, as `Jan:Mar!A1` does elsewhere?** Taken as no. After a row is
   inserted in just one of those sheets, no such reference could follow all of its cells.
+- **Should `SUM(A2:A1048576)` be listed each time that a row is inserted?** It is, since its last,
+  empty cell is pushed off the sheet, though its text stays the same and `SUM(A:A)` isn't listed.
+  The alternative is to list only a reference that's pushed off whole.
+- **What's `Jan:Dec` if `Jan` and `Dec` are named areas?** It's taken as the columns JAN to DEC,
+  with no warning, since a range can't be made from names. The alternative is to refuse it, and then
+  such columns would need another spelling.
+- **May a word have combining marks, or digits other than 0 to 9?** Taken as no. So most Hindi and
+  Thai words, such as `कीमत`, can't name an area, and need quotes to name a sheet.
+- **Should `insert-sheet` refuse a name that isn't UTF-8, as `build` does?** It doesn't. It stores
+  each bad byte as a private-use character, and the same bytes find the sheet again.
 
 ## Rules that must always hold
 1. A reference follows its cell. If the cell is deleted, it shows `#REF!`, and never another cell.

@@ -61,8 +61,9 @@ crash is only tested.
   text, and it's about FORMAT.md's rules and not about the parser.
 
 **Files** (src/main.stet and src/file_reader.stet)
-- A file is only written by an all-or-nothing save, after finding that it isn't the input. An edit's
-  losses are only listed once it's saved.
+- A workbook is only written by a save, after finding that the output isn't the input. An edit's
+  losses are only listed once it's saved. A save is all or nothing, except to a stream such as
+  `/dev/stdout`.
 
 ## What's checked each time that a file is read
 Its checksum, its directory, and its names, blocks and tokens. It's proved that no workbook gets
@@ -71,8 +72,9 @@ only tested, each with a file that's forged to fail it. The proofs of the edits 
 that blocks don't overlap, and that a named area is fixed and has a sheet.
 
 ## What's only tested
-- Turning a command line into an edit, and the list of losses into text. Also that no cell is listed
-  twice, and that a block is split no more than it has to be.
+- Turning a command line into an edit, which includes finding a sheet by its name.
+- Turning the list of losses into text, and keeping that out of a workbook that's piped. Also that
+  no cell is listed twice, and that a block is split no more than it has to be.
 - An edit together with reading, writing and printing its workbook. Two models check it cell by
   cell: one on 5,000 single row and column edits, and one on 1,000 series of six edits of every
   kind, where it checks the printed report too.
@@ -83,3 +85,4 @@ that blocks don't overlap, and that a named area is fixed and has a sheet.
   input, and saving through a crash or a failing disk.
 - Workbooks that fill a sheet. They're held in memory: editing three million separate cells took
   about 2 seconds and 1.8 GB. A block costs the same whatever its size, unless it has to be split.
+  Splitting a formula of ten ranges a million ways took 11 seconds and 5.6 GB.
