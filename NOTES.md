@@ -1,23 +1,9 @@
 # Notes
 
 ## Open questions about the spec
-- **How large is a sheet?** The spec doesn't say, but `Sales2027` can only be told from a cell if
-  the columns end somewhere. A sheet has the usual 1,048,576 rows and the columns A to XFD.
-- **Has a range that only got smaller "lost something"?** Taken as yes, since its total may change.
-  So has a formula that uses a named area which was deleted or got smaller.
-- **Which "offsets" are adjusted?** Taken as both the sheets' byte offsets in the directory and the
-  offsets in relative references. The arguments of a function such as `OFFSET` or `INDIRECT` are
-  values, and values are never calculated, so numbers and strings there stay as they are.
-- **May a reference span sheets, as `Jan:Mar!A1` does elsewhere?** Taken as no. After a row is
-  inserted in just one of those sheets, no such reference could follow all of its cells.
-- **Should `SUM(A2:A1048576)` be listed each time that a row is inserted?** It is, since its last,
-  empty cell is pushed off the sheet, though its text stays the same and `SUM(A:A)` isn't listed.
-  The alternative is to list only a reference that's pushed off whole.
 - **What's `Jan:Dec` if `Jan` and `Dec` are named areas?** It's taken as the columns JAN to DEC,
   with no warning, since a range can't be made from names. The alternative is to refuse it, and then
   such columns would need another spelling.
-- **May a word have combining marks, or digits other than 0 to 9?** Taken as no. So most Hindi and
-  Thai words, such as `कीमत`, can't name an area, and need quotes to name a sheet.
 - **Should `insert-sheet` refuse a name that isn't UTF-8, as `build` does?** It doesn't. It stores
   each bad byte as a private-use character, and the same bytes find the sheet again.
 
@@ -25,18 +11,29 @@
 1. A reference follows its cell. If the cell is deleted, it shows `#REF!`, and never another cell.
 2. A range or a named area keeps all of its cells that survive, and gains only new, empty ones.
 3. Each cell of a shared formula ends up with the formula that it would have had on its own.
-4. Every formula that lost something is listed, and no other is.
+4. Every formula that lost something is listed, and no other is. An insertion lists just what it
+   turned into `#REF!`, and the formulas that use such a name.
 5. A printed formula means what the stored one does, so printing and building again changes nothing.
 6. I lose only the cells that I asked to delete. My input file is never changed, and the output is
    written whole or not at all.
 7. A damaged workbook is refused, and is never read as some other workbook.
 
 ## Other rules
+- A sheet has 1,048,576 rows and the columns A to XFD.
+- No reference spans sheets, as `Jan:Mar!A1` does elsewhere.
+- A word has no combining marks, and no digits but 0 to 9. So most Hindi and Thai words, such as
+  `कीमत`, can't name an area, and need quotes to name a sheet.
+- Numbers and strings in a formula are never rewritten or listed. The offsets that an edit adjusts
+  are those in relative references and in the sheet directory.
+- A range or a named area that a deletion shrinks has lost something, and so has a formula that uses
+  that name.
 - Lines inserted strictly inside a range widen it. Those at its first line or after its last don't.
 - New lines are empty, even in the middle of a block, which they part in two.
 - The parts of one block are joined again if they touch and agree. Separate blocks never are.
-- An insertion that would push a stored cell off the sheet is refused. A reference to empty cells
-  that are pushed off is treated as if they'd been deleted, and is listed.
+- An insertion that would push a stored cell off the sheet is refused.
+- A range or a named area that an insertion pushes partly off the sheet ends at the sheet's edge, and
+  has lost nothing. One that's pushed off whole becomes `#REF!`. A formula with both kinds is listed
+  for the second alone.
 - `A:A` stays as it is when rows change, and is listed when some are deleted. `1:1` is the same for
   columns.
 - A range that's down to one cell prints as that cell, if both its ends have the same `$` signs. A

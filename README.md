@@ -21,6 +21,10 @@ FORMAT.md describes the text and the binary file.
 The block C2:C4 still shares one formula, and D2:D4 was split. An edit lists each formula and named
 area that lost cells, and gives what it lost by the address that it had before the edit.
 
+**Numbers and strings in a formula are never rewritten or listed.** So the cell meant by
+`INDIRECT("A5")` or `OFFSET(A1,4,0)` isn't followed, and nor is a lookup's column number, such as the
+3 in `VLOOKUP(A1,B:E,3)`. After an edit they may mean another cell, so check them yourself.
+
 | Command | What it does |
 |-|-|
 | `print orders.rbk --cells` | Prints each cell of a block on its own line |
