@@ -14,8 +14,8 @@
 4. Every formula that lost something is listed, and no other is. An insertion lists just what it
    turned into `#REF!`, and the formulas that use such a name.
 5. A printed formula means what the stored one does, so printing and building again changes nothing.
-6. I lose only the cells that I asked to delete. My input file is never changed, and the output is
-   written whole or not at all.
+6. I lose only the cells that I asked to delete. My input file is never changed, even if I append a
+   command's output or errors to it. The output is written whole or not at all.
 7. A damaged workbook is refused, and is never read as some other workbook.
 
 ## Other rules
@@ -44,6 +44,12 @@
   an accented letter is the same whether it's stored as one character or two.
 - The last sheet can be deleted, which leaves a workbook with none.
 - An existing output file is replaced, unless it's the input. The losses are listed after it's saved.
+- A command whose standard output or standard error is its input, by any path or link, exits with 2
+  and writes no workbook. It says why on standard error, unless that's the input. Only a regular file
+  counts.
+- A command line that can't be parsed has no input, so it's exempt from that. That's one with an
+  unknown command or option, too few or too many operands, an option with no value, or a file's name
+  that's empty or looks like an option. So is `--help`. One that only lacks `-o` isn't.
 - If the output is standard output, as with `-o /dev/stdout`, the losses are listed on standard
   error. If it's both of those, the edit is refused, unless it's a terminal or `/dev/null`.
 - A string that nothing uses any more is left out of the new file.

@@ -37,6 +37,8 @@ area that lost cells, and gives what it lost by the address that it had before t
 
 It exits with 0 if it did the job, even if formulas lost cells, with 1 if the input or the edit was
 refused, with 2 for a bad command line or a file that can't be read, and with 3 if output was lost.
+It also exits with 2 if its output or errors are sent to its input, as by `>> orders.rbk`. That isn't
+checked for `--help`, or for a command line that can't be parsed.
 
 ## What's proved
 These hold for every workbook in memory, whenever the edit or the printing finishes. That they never
@@ -68,6 +70,8 @@ crash is only tested.
 - A workbook is only written by a save, after finding that the output isn't the input. An edit's
   losses are only listed once it's saved. A save is all or nothing, except to a stream such as
   `/dev/stdout`.
+- No command starts until standard output and standard error have each been checked against its
+  input. That the check finds the same file, by any path or link, is only tested.
 
 ## What's checked each time that a file is read
 Its checksum, its directory, and its names, blocks and tokens. It's proved that no workbook gets

@@ -28,12 +28,12 @@ type Command =
   | delete_sheet(book: cli.File, sheet: Text, Output)                   // delete a sheet
 
 data Output {
-  out: cli.File,  // where to write the new workbook
+  out: cli.File?,  // where to write the new workbook (required)
 }
 
 data InsertSheetOptions {
-  before: Text?,  // the sheet that comes after it, if it's not to be the last
-  out: cli.File,  // where to write the new workbook
+  before: Text?,   // the sheet that comes after it, if it's not to be the last
+  out: cli.File?,  // where to write the new workbook (required)
 }
 
 data PrintOptions {
@@ -63,7 +63,23 @@ claim before io.save(out, _, _) {
 }
 
 fn main() -> u8 {
+  // No command starts until each stream has been found not to be its input.
+  claim before run(command) {
+    is_sent_to(:stdout, command.input()) returned false
+      and is_sent_to(:stderr, command.input()) returned false
+  }
+
   command = cli.read<Command>("rebook") catch e { return cli.report(e) }
+
+  // Even saying why would change the input.
+  if is_sent_to(:stderr, command.input()) { return Stage.cannot_start.exit_code }
+  if is_sent_to(:stdout, command.input()) {
+    return io.report(
+      Stage.cannot_start.exit_code,
+      "rebook: standard output is the input, which is never changed",
+    )
+  }
+
   run(command) catch e {
     return io.report(e.stage.exit_code, "rebook: {system.unquoted_line(e.message)}")
   }
@@ -71,11 +87,33 @@ fn main() -> u8 {
   0
 }
 
+fn Command.input(self) -> cli.File {
+  match self {
+    :build(file, _) | :print(file, _) => file
+    :insert_rows(file, _, _, _) | :delete_rows(file, _, _, _) => file
+    :insert_columns(file, _, _, _) | :delete_columns(file, _, _, _) => file
+    :insert_sheet(file, _, _) | :delete_sheet(file, _, _) => file
+  }
+}
+
+// Only a regular file counts. One that can't be looked up can't be read either, which is reported
+// later.
+fn is_sent_to(stream: Stream, file: cli.File) -> Bool {
+  {
+    io.stat(file.path())?.kind is some(:file) and match stream {
+      :stdout => io.is_same_file(file.path(), "/dev/stdout")
+      :stderr => io.is_same_file(file.path(), "/dev/stderr")
+    }
+  } catch io.Error(_) {
+    false
+  }
+}
+
 fn run(command: Command) {
   match command {
     :build(text, output) => {
-      book = read_text(text)
-      save(book, output.out.path(), text.path())
+      out = required(output.out)
+      save(read_text(text), out, text.path())
     }
     :print(file, options) => {
       book = load(file)
@@ -85,21 +123,26 @@ fn run(command: Command) {
       )
     }
     :insert_rows(file, sheet, rows, output) =>
-      edit_lines(file, sheet, parse_shift(:insert, :rows, rows), output.out.path())
+      edit_lines(file, sheet, parse_shift(:insert, :rows, rows), required(output.out))
     :delete_rows(file, sheet, rows, output) =>
-      edit_lines(file, sheet, parse_shift(:delete, :rows, rows), output.out.path())
+      edit_lines(file, sheet, parse_shift(:delete, :rows, rows), required(output.out))
     :insert_columns(file, sheet, columns, output) =>
-      edit_lines(file, sheet, parse_shift(:insert, :columns, columns), output.out.path())
+      edit_lines(file, sheet, parse_shift(:insert, :columns, columns), required(output.out))
     :delete_columns(file, sheet, columns, output) =>
-      edit_lines(file, sheet, parse_shift(:delete, :columns, columns), output.out.path())
+      edit_lines(file, sheet, parse_shift(:delete, :columns, columns), required(output.out))
     :insert_sheet(file, name, options) =>
-      edit_file(file, options.out.path(), book => insert_sheet(book, name, options.before))
+      edit_file(file, required(options.out), book => insert_sheet(book, name, options.before))
     :delete_sheet(file, sheet, output) => edit_file(
       file,
-      output.out.path(),
+      required(output.out),
       book => sheet_edits.delete_sheet(book, find_sheet(book, sheet)),
     )
   }
+}
+
+// If cli required --out, it would complain before main could check where errors go.
+fn required(out: cli.File?) -> Path {
+  out?.path() else fail Failure { stage: :cannot_start, message: "--out is needed (see --help)" }
 }
 
 fn parse_shift(action: Action, axis: Axis, text: Str) -> Shift {

@@ -49,6 +49,18 @@ test "bad input is reported, and nothing is written" with scenarios {
   })
 }
 
+test "every command that writes a workbook needs --out" with scenarios {
+  command = each(
+    "build orders.txt",
+    "insert-rows orders.rbk Orders 1",
+    "insert-sheet orders.rbk New",
+    "delete-sheet orders.rbk Setup",
+  )
+  with_orders(() => {
+    expect run_command(command) == failure(2, "--out is needed (see --help)")
+  })
+}
+
 test "the input can't be the output" with scenarios {
   with_orders(() => {
     expect run_command("build orders.txt -o ./orders.txt")

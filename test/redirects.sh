@@ -56,9 +56,8 @@ delete-sheet $input S -o book
 delete-sheet $input S -o no/new
 delete-rows $input S 0 -o new
 delete-rows $input S 5
-delete-rows -o new $input S
-print $input --cell
-print $input --help
+insert-sheet $input New
+build $input
 COMMANDS
 done
 
@@ -73,10 +72,6 @@ exec 3>&-
 cp book log
 "$PROGRAM" print book >> log 2>&1
 cat original original.txt | cmp - log
-"$PROGRAM" print book --help > print
-grep -q '^usage: rebook print' print
-"$PROGRAM" help print > print
-grep -q '^usage: rebook print' print
 refused original 'print book --cell 2> error'
 grep -q 'unknown option --cell' error
 
