@@ -177,3 +177,14 @@ test "a sheet isn't deleted by a name that has an extra space" with scenarios {
     expect read_file_bytes("new") is none
   })
 }
+
+test "two names with a colon between them aren't built as columns" with scenarios {
+  with_orders(() => {
+    write_file("year.txt", "name Jan = S!B1\nname Dec = S!M1\nsheet S\nB1:M1 5\nA2 =SUM(Jan:Dec)\n")
+    write_file("late.txt", "sheet S\nA2 =SUM(S!$B:tax)\nname TAX = S!M1\n")
+    advice = "has an area's name at one end; use capitals if you mean columns"
+    expect run_command("build year.txt -o new") == failure(1, "year.txt:5:9: Jan:Dec {advice}")
+    expect run_command("build late.txt -o new") == failure(1, "late.txt:2:11: $B:tax {advice}")
+    expect read_file_bytes("new") is none
+  })
+}
