@@ -105,3 +105,20 @@ test "every character reads back, in a string and in a sheet's name" {
 
   check_round_trip(Words { sheet: text, string: text }, [[:constant(:text(1))]])
 }
+
+test "every column reads back, even if an area has its name" {
+  is_small = each(false, true)
+  var names = List<NamedArea>(), blocks = List<Block>()
+  for at in 0..grid.max_columns {
+    label = grid.Axis.columns.label(at + 1)
+    names.push(NamedArea { name: if is_small { label.lower_ascii() } else { label }, target: none })
+
+    columns = Span { first: :relative(at), last: :relative(at) }
+    whole = Reference { sheet: none, rows: none, columns }
+    content = Content.formula([:reference(whole), :name(at), :binary(:add)])
+    blocks.push(Block { area: Area.cell(at + 1, 1), content })
+  }
+
+  book = Workbook { strings: [], names, sheets: [Sheet { name: "S", blocks }] }
+  expect text_reader.read(printed(book)) == book
+}

@@ -106,3 +106,50 @@ test "whatever its lines end with, a text is refused or has all of its statement
 
   expect printed(book) == "sheet S\nA1 =B1\nA2 2"
 }
+
+// Ways to spell one end of a range of columns, and whether each could be meant as one of the areas
+// Jan, TAX and x.
+const column_ends: List<(Text, Bool)> = [
+  ("Jan", true),
+  ("jan", true),
+  ("jAN", true),
+  ("TAx", true),
+  ("x", true),
+  ("JAN", false),
+  ("TAX", false),
+  ("X", false),
+  ("$Jan", false),
+  ("$x", false),
+  ("Feb", false),
+  ("ja", false),
+  ("$B", false),
+]
+
+test "a range of columns is refused just when an end could be meant as an area" {
+  (opening, closing) = each(
+    ("A1 =", ""),
+    ("A1:B2 =1+SUM(2,", ")"),
+    ("A1 =S!", ""),
+    ("A1 =-'S'!", "%"),
+    ("name All = S!", ""),
+  )
+  names = "name Jan = S!B1\nname TAX = S!C:C\nname x = #REF!\n"
+  (above, below, line) = each((names, "", 5), ("", names, 2))
+  for (first, is_first_a_name) in column_ends {
+    for (last, is_last_a_name) in column_ends {
+      range = "{first}:{last}"
+      text = "{above}sheet S\n{opening}{range}{closing}\n{below}"
+      if is_first_a_name or is_last_a_name {
+        expect error_in(text).starts_with("{line}:{opening.size + 1}: {range} has an area's name")
+      } else {
+        expect printed(read(text)).replace("$", "").contains(range.upper_ascii().replace("$", ""))
+      }
+    }
+  }
+}
+
+test "names that are also columns can be used beside those columns and their cells" {
+  names = "name Jan = S!$B$1\nname Dec = S!$M$1\nsheet S\n"
+  book = read("{names}E2 =SUM(JAN:DEC)+SUM($Jan:$Dec)+SUM(a:c)+jan-DEC\nE3 =Jan1:dec$2")
+  expect printed(book) == "{names}E2 =SUM(JAN:DEC)+SUM($JAN:$DEC)+SUM(A:C)+Jan-Dec\nE3 =JAN1:DEC$2"
+}
