@@ -31,6 +31,10 @@ operators are these, from the tightest to the loosest. The binary ones all group
 | `&` | joining text |
 | `=` `<>` `<` `<=` `>` `>=` | comparisons |
 
+A range can't be made from names. So a range of whole columns is refused, in a formula or a `name`
+statement, if either end has no `$`, has a small letter and is also an area's name. With an area
+called Jan, `Jan:Dec` and `S!$B:jan` are refused, while `JAN:DEC`, `$Jan:$Dec` and `a:c` are columns.
+
 ## Binary
 Fixed-size numbers are little-endian, and all others are unsigned LEB128. A *string* is its size and
 then UTF-8. A *list* is a count and then its items. Lines count from 1, and positions in lists from 0.

@@ -1,9 +1,6 @@
 # Notes
 
 ## Open questions about the spec
-- **What's `Jan:Dec` if `Jan` and `Dec` are named areas?** It's taken as the columns JAN to DEC,
-  with no warning, since a range can't be made from names. The alternative is to refuse it, and then
-  such columns would need another spelling.
 - **Should `insert-sheet` refuse a name that isn't UTF-8, as `build` does?** It doesn't. It stores
   each bad byte as a private-use character, and the same bytes find the sheet again.
 
@@ -13,7 +10,8 @@
 3. Each cell of a shared formula ends up with the formula that it would have had on its own.
 4. Every formula that lost something is listed, and no other is. An insertion lists just what it
    turned into `#REF!`, and the formulas that use such a name.
-5. A printed formula means what the stored one does, so printing and building again changes nothing.
+5. A printed formula means what the stored one does, so printing and building again changes nothing,
+   whatever the areas are called.
 6. I lose only the cells that I asked to delete. My input file is never changed, even if I append a
    command's output or errors to it. The output is written whole or not at all.
 7. A damaged workbook is refused, and is never read as some other workbook.
@@ -21,6 +19,8 @@
 ## Other rules
 - A sheet has 1,048,576 rows and the columns A to XFD.
 - No reference spans sheets, as `Jan:Mar!A1` does elsewhere.
+- A range of columns that could be meant as names, as FORMAT.md defines it, is refused with its line,
+  the range as written, and the advice to use capitals.
 - A word has no combining marks, and no digits but 0 to 9. So most Hindi and Thai words, such as
   `कीमत`, can't name an area, and need quotes to name a sheet.
 - Numbers and strings in a formula are never rewritten or listed. The offsets that an edit adjusts

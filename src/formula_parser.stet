@@ -136,19 +136,29 @@ fn read_leaf(edit input: Scanner, block: Area, scope: Scope, edit strings: Strin
 pub fn read_reference(edit input: Scanner, host: Area, scope: Scope) -> Reference? {
   var ahead = input
   label = words.read_sheet_label(edit ahead)
-  if label.is_empty() or not ahead.eat("!") { return read_address(edit input, host) }
+  if label.is_empty() or not ahead.eat("!") { return read_address(edit input, host, scope) }
 
   sheet = scope.sheets.get(words.key(label))
     else fail input.error("there's no sheet named {words.sheet_label(label)}")
   input = ahead
-  found = read_address(edit input, host) else fail input.error("expected a cell or a range")
+  found = read_address(edit input, host, scope) else fail input.error("expected a cell or a range")
   Reference { ..found, sheet }
 }
 
-fn read_address(edit input: Scanner, host: Area) -> Reference? {
+fn read_address(edit input: Scanner, host: Area, scope: Scope) -> Reference? {
   var ahead = input
   text = ahead.eat_chars_while(c => words.continues_word(c) or c is '$' | ':')
   found = try reference.parse_address(text, host)
+  if found.rows is none and text.split(':').any(end => could_mean_an_area(end, scope)) {
+    fail input.error("{text} has an area's name at one end; use capitals if you mean columns")
+  }
+
   input = ahead
   found
+}
+
+// An end that's in capitals is always a column, since that's how one is printed. So is one with a
+// $, which no name has.
+fn could_mean_an_area(end: Str, scope: Scope) -> Bool {
+  end != end.upper_ascii() and scope.names.has(words.key(end))
 }
