@@ -27,3 +27,39 @@ refused insert-sheet book "$(printf 'Gr\366\337e')"
 name=$(printf '\364\217\273\266')
 "$PROGRAM" insert-sheet book "$name" -o new
 has_sheets S "$name"
+
+# Every argument that names a sheet takes UTF-8 as it is. The last name here has all of U+10FE00 to
+# U+10FEFF, which include the escapes for bytes.
+escapes=$(for third in 270 271 272 273; do
+  for fourth in $(seq 128 191); do printf "\\364\\217\\$third\\$(printf %o "$fourth")"; done
+done)
+for name in Größe "$(printf 'o\314\210')" कीमत 📈 "$(printf '\357\277\275')" "$escapes"; do
+  printf "sheet S\nsheet '%s'\n" "$name" > named.txt
+  "$PROGRAM" build named.txt -o named
+
+  "$PROGRAM" delete-sheet named "$name" -o new
+  has_sheets S
+  "$PROGRAM" insert-sheet book "$name" -o new
+  has_sheets S "$name"
+  "$PROGRAM" insert-sheet named T --before "$name" -o new
+  has_sheets S T "$name"
+  for action in insert delete; do
+    "$PROGRAM" "$action-rows" named "$name" 1 -o new
+    "$PROGRAM" "$action-columns" named "$name" A -o new
+  done
+done
+
+# None of them takes anything else: a stray byte, or a character that's cut short, overlong, a
+# surrogate or too large. So the byte F6 can't find the sheet named U+10FEF6.
+printf 'sheet \047\364\217\273\266\047\n' > named.txt
+"$PROGRAM" build named.txt -o named
+for bytes in '\366' 'a\200' 'a\303' '\300\257' '\355\240\200' '\364\220\200\200'; do
+  name=$(printf "$bytes")
+  refused delete-sheet named "$name"
+  refused insert-sheet named "$name"
+  refused insert-sheet named T --before "$name"
+  for action in insert delete; do
+    refused "$action-rows" named "$name" 1
+    refused "$action-columns" named "$name" A
+  done
+done
