@@ -1,8 +1,7 @@
 # Notes
 
 ## Open questions about the spec
-- **Should `insert-sheet` refuse a name that isn't UTF-8, as `build` does?** It doesn't. It stores
-  each bad byte as a private-use character, and the same bytes find the sheet again.
+None.
 
 ## Rules that must always hold
 1. A reference follows its cell. If the cell is deleted, it shows `#REF!`, and never another cell.
@@ -42,6 +41,9 @@
 - A deleted formula isn't listed. Nor is one that merely depends on a listed formula.
 - Spaces count in a sheet's name, even at its ends. `Größe` and `GRÖSSE` differ only in case, and
   an accented letter is the same whether it's stored as one character or two.
+- A sheet's name on the command line is stored, and found, just as given. Every command refuses one
+  that isn't UTF-8, with 1. A name that was once stored with private-use characters for such bytes is
+  found by those characters, as `print` shows them.
 - The last sheet can be deleted, which leaves a workbook with none.
 - An existing output file is replaced, unless it's the input. The losses are listed after it's saved.
 - A command whose standard output or standard error is its input, by any path or link, exits with 2

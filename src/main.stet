@@ -168,7 +168,8 @@ fn edit_lines(file: cli.File, sheet: Str, shift: Shift, out: Path) {
 
 fn insert_sheet(book: Workbook, name: Str, before: Text?) -> Outcome {
   position = if before is some(next) { find_sheet(book, next) } else { book.sheets.size }
-  sheet_edits.insert_sheet(book, position, name) catch e {
+  exact_name = as_given(name)
+  sheet_edits.insert_sheet(book, position, exact_name) catch e {
     message: Text = match e {
       :empty_name => "a sheet's name can't be empty"
       :name_taken => "there's already a sheet named {words.sheet_label(name)}"
@@ -179,10 +180,17 @@ fn insert_sheet(book: Workbook, name: Str, before: Text?) -> Outcome {
 }
 
 fn find_sheet(book: Workbook, name: Str) -> Size {
-  book.find_sheet(name) else fail Failure {
+  book.find_sheet(as_given(name)) else fail Failure {
     stage: :refused,
     message: "there's no sheet named {words.sheet_label(name)}",
   }
+}
+
+// An argument arrives with private-use characters as escapes for any bytes that aren't UTF-8, and
+// for those characters' own bytes. A workbook needs the name that was typed.
+fn as_given(name: Str) -> Text {
+  system.raw_name_bytes(name).into_text()
+    else fail Failure { stage: :refused, message: "a sheet's name has to be UTF-8" }
 }
 
 fn edit_file(file: cli.File, out: Path, change: fn(Workbook) -> Outcome fails Failure) {
