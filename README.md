@@ -19,7 +19,8 @@ FORMAT.md describes the text and the binary file.
     C4 =SUM(C2:C3)
 
 The block C2:C4 still shares one formula, and D2:D4 was split. An edit lists each formula and named
-area that lost cells, and gives what it lost by the address that it had before the edit.
+area that lost cells, and gives what it lost by the address that it had before the edit. A range
+that an insertion pushes only partly off the sheet isn't listed.
 
 **Numbers and strings in a formula are never rewritten or listed.** So the cell meant by
 `INDIRECT("A5")` or `OFFSET(A1,4,0)` isn't followed, and nor is a lookup's column number, such as the
@@ -53,6 +54,8 @@ crash is only tested.
   Blocks that didn't overlap still don't.
 - Every formula and named area that lost cells is in the list of losses, and no other is. A
   formula's entry has just what it lost, and its new formula.
+- A deletion's losses are what it took any cell from. An insertion's are just what it turned into
+  `#REF!`. Both include the formulas that use such a name.
 - An edit is refused just when it would push a stored cell off the sheet.
 
 **Sheet edits** (src/sheet_rules.stet)
@@ -80,7 +83,9 @@ only tested, each with a file that's forged to fail it. The proofs of the edits 
 that blocks don't overlap, and that a named area is fixed and has a sheet.
 
 ## What's only tested
-- Turning a command line into an edit, which includes finding a sheet by its name.
+- Turning a command line into an edit, which includes finding a sheet by its name, and refusing a
+  name that isn't UTF-8.
+- Refusing a range of columns that could be meant as names, such as `Jan:Dec`.
 - Turning the list of losses into text, and keeping that out of a workbook that's piped. Also that
   no cell is listed twice, and that a block is split no more than it has to be.
 - An edit together with reading, writing and printing its workbook. Two models check it cell by

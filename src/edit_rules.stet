@@ -34,7 +34,7 @@ pub spec fn content_follows(change: LineEdit, host: Host, was: Content, now: Con
   now is :formula(written) and tokens_follow(change, host, tokens, written)
 }
 
-// The token is a reference, and some of its cells are gone.
+// The token is a reference, and some of its cells are deleted, or all are pushed off the sheet.
 pub spec fn loses_cells(change: LineEdit, host: Host, token: Token) -> Bool {
   token is :reference(target)
     and change.applies_to(target, host)
@@ -138,9 +138,43 @@ spec fn is_pinned(target: Reference, axis: Axis) -> Bool {
     and if target.along(axis) is some(span) { span.first is :fixed(_) and span.last is :fixed(_) }
 }
 
-// The token refers to cells that are gone, itself or through a named area.
+// The token loses cells, itself or through a named area.
 pub spec fn is_lost(change: LineEdit, host: Host, names_lost: [Bool], token: Token) -> Bool {
   loses_cells(change, host, token) or (token is :name(name) and names_lost.get(name) == true)
+}
+
+// An insertion lists a named area just when it has turned it into #REF!.
+pub proof fn an_insertion_lists_just_the_broken_names(
+  change: LineEdit,
+  was: NamedArea,
+  now: NamedArea,
+  is_in_list: Bool,
+  host: Host,
+) {
+  require change.shift.action is :insert, name_follows(change, was, now, is_in_list)
+  require if was.target is some(target) {
+    is_pinned(target, change.shift.axis) and change.applies_to(target, host)
+  }
+
+  claim is_in_list == (was.target is not none and now.target is none)
+}
+
+// An insertion lists a formula's token just when it has turned it into #REF!, or it's a listed
+// name.
+pub proof fn an_insertion_lists_just_the_broken_tokens(
+  change: LineEdit,
+  host: Host,
+  names_lost: [Bool],
+  was: Token,
+  now: Token,
+) {
+  require change.shift.action is :insert, token_follows(change, host, was, now)
+
+  claim is_lost(change, host, names_lost, was) == match was {
+    :reference(_) => now is :constant(:error(:lost_reference))
+    :name(name) => name < names_lost.size and names_lost[name]
+    else => false
+  }
 }
 
 // `lost` has all that a cell's formula lost, and nothing else.

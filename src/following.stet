@@ -38,7 +38,8 @@ pub fn LineEdit.follow(self, target: Reference, host: Host) -> Reference? {
   })
 }
 
-// Returns true if the edit takes away any of the reference's cells.
+// Returns true if the reference counts as a loss: any of its cells are deleted, or all of them are
+// pushed off the sheet.
 pub fn LineEdit.takes_from(self, target: Reference, host: Host) -> Bool {
   require @applies_to(target, host)
 
@@ -46,8 +47,12 @@ pub fn LineEdit.takes_from(self, target: Reference, host: Host) -> Bool {
 
   // A whole column has all that it had after rows are inserted, and a whole row after columns are.
   span = target.along(@shift.axis) else return @shift.action is :delete
-  Interval.between(span.first.target(host.line), span.last.target(host.line))
-    .overlaps(@shift.gone())
+  lines = Interval.between(span.first.target(host.line), span.last.target(host.line))
+  gone = @shift.gone()
+  match @shift.action {
+    :delete => lines.overlaps(gone)
+    :insert => gone.has(lines.first) and gone.has(lines.last)
+  }
 }
 
 // Returns how many of a sheet's lines after this one share its fate.
@@ -137,15 +142,27 @@ pub proof fn ends_on_its_own_cells(change: LineEdit, target: Reference, host: Ho
   }
 }
 
-// A reference that has ends along the edit's axis counts as a loss just when a line of it is gone.
+// A reference that has ends along the edit's axis counts as a loss just when a line of it is
+// deleted, or every line of it is pushed off the sheet.
 pub proof fn loses_what_is_gone(change: LineEdit, target: Reference, host: Host) {
   require change.applies_to(target, host), target.along(change.shift.axis) is not none
 
   spec axis = change.shift.axis
-  claim change.takes_from(target, host) == any line: Line {
-    line <= axis.size
-      and covers(target, axis, host.line, line)
-      and change.moved(target.sheet else host.sheet, line) is none
+  spec sheet = target.sheet else host.sheet
+  claim if change.shift.action is :delete {
+    change.takes_from(target, host) == any line: Line {
+      line <= axis.size
+        and covers(target, axis, host.line, line)
+        and change.moved(sheet, line) is none
+    }
+  }
+
+  claim if change.shift.action is :insert {
+    change.takes_from(target, host) == every line: Line {
+      if line <= axis.size and covers(target, axis, host.line, line) {
+        change.moved(sheet, line) is none
+      }
+    }
   }
 }
 

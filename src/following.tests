@@ -20,7 +20,9 @@ expect followed(:insert, "B2:B3") == "B2:B5"
 expect followed(:insert, "B1:B2") == "B1:B2"
 expect followed(:insert, "B:B") == "B:B"
 expect followed(:insert, "B1048575") == "gone"
-expect followed(:insert, "B5:B1048576") == "B7:B1048576, smaller"
+expect followed(:insert, "B5:B1048576") == "B7:B1048576"
+expect followed(:insert, "B1048576:B1048574") == "B1048576"
+expect followed(:insert, "B1048576:B1048575") == "gone"
 
 expect followed(:delete, "B5") == "B3"
 expect followed(:delete, each("B3", "B$4", "A3:C4", "3:4")) == "gone"

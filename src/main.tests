@@ -188,3 +188,36 @@ test "two names with a colon between them aren't built as columns" with scenario
     expect read_file_bytes("new") is none
   })
 }
+
+const at_the_edge = """
+  name Tail = S!A2:A1048576
+  name Last = S!A1048576
+  sheet S
+  C1 =SUM(A2:A1048576)
+  C2 =SUM(Tail)
+  C3 =SUM(A2:A1048576)+B1048576
+  C4 =SUM(Tail)+Last
+  C5 =SUM(E1:XFD1)
+  D6:D7 =SUM(A1048574:A1048575)
+  """
+
+test "a range that's pushed partly off the sheet isn't listed, but one that's partly deleted is"
+    with scenarios {
+  with_orders(() => {
+    write_file("edge.txt", at_the_edge)
+    expect run_command("build edge.txt -o edge") == CommandResult {}
+    expect run_command("insert-rows edge S 10:11 -o rows") == CommandResult {
+      stdout: """
+        name Last lost cells of S!$A$1048576, now #REF!
+        S!C3 lost cells of B1048576, now =SUM(A2:A1048576)+#REF!
+        S!C4 lost cells of Last, now =SUM(Tail)+Last
+        S!D7 lost cells of A1048575:A1048576, now =SUM(#REF!)
+
+        """,
+    }
+
+    expect run_command("insert-columns edge S B -o columns") == CommandResult {}
+    expect run_command("delete-columns columns S XFD -o fewer")
+      == CommandResult { stdout: "S!D5 lost cells of F1:XFD1, now =SUM(F1:XFC1)\n" }
+  })
+}

@@ -166,7 +166,8 @@ fn Trial.new_line(self, sheet: Int, line: Int) -> Int? {
   (try lines.find(line)) + 1
 }
 
-// Returns the smallest range that has all the cells that survive, and whether any didn't.
+// Returns the smallest range that has all the cells that survive, and whether that's a loss. It
+// isn't if an insertion pushed off only some.
 fn Trial.new_range(self, range: Range, home: Int) -> (Range?, Bool) {
   sheet = range.sheet else home
   [one, other] = range.ends[@axis] else return (range, sheet == 0 and not @is_insert)
@@ -178,7 +179,7 @@ fn Trial.new_range(self, range: Range, home: Int) -> (Range?, Bool) {
 
   var after = range
   after.ends[@axis] = [End { ..one, line: kept[0] }, End { ..other, line: kept[kept.size - 1] }]
-  (after, kept.size < lines.size)
+  (after, kept.size < lines.size and not @is_insert)
 }
 
 data Expected {

@@ -38,6 +38,11 @@ test "a reference that's pushed off the sheet is listed" {
   expect listed("A1 =B1048576", :insert, "2") == ["S!A1 lost cells of B1048576, now =#REF!"]
 }
 
+test "an insertion lists only the cells of a block whose range is pushed off whole" {
+  expect listed("sheet T; A1:A5 =SUM(S!B$1048576:B1048572)", :insert, "2:3")
+    == ["T!A4:A5 lost cells of S!B$1048576:B1048575, now =SUM(#REF!)"]
+}
+
 test "neighbors that still share a formula are listed apart if they lost different references" {
   expect listed("C1:C9 =SUM(A$1:A1,B1:B$20)", :delete, "4") == [
     "S!C1:C3 lost cells of B1:B$20, now =SUM(A$1:A1,B1:B$19)",
