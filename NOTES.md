@@ -6,14 +6,18 @@ None.
 ## Rules that must always hold
 1. A reference follows its cell. If the cell is deleted, it shows `#REF!`, and never another cell.
 2. A range or a named area keeps all of its cells that survive, and gains only new, empty ones.
+   The only exception is one that a move tears, by leaving its rows or columns no longer together.
 3. Each cell of a shared formula ends up with the formula that it would have had on its own.
 4. Every formula that lost something is listed, and no other is. An insertion lists just what it
-   turned into `#REF!`, and the formulas that use such a name.
+   turned into `#REF!`, and the formulas that use such a name. After a move, a formula or named area
+   is listed just when one of its references covers different cells than it did.
 5. A printed formula means what the stored one does, so printing and building again changes nothing,
    whatever the areas are called.
 6. I lose only the cells that I asked to delete. My input file is never changed, even if I append a
    command's output or errors to it. The output is written whole or not at all.
 7. A damaged workbook is refused, and is never read as some other workbook.
+8. A move loses no cell and makes no `#REF!`.
+9. If a move lists nothing, moving back gives every cell and named area what it had.
 
 ## Other rules
 - A sheet has 1,048,576 rows and the columns A to XFD.
@@ -28,7 +32,8 @@ None.
   that name.
 - Lines inserted strictly inside a range widen it. Those at its first line or after its last don't.
 - New lines are empty, even in the middle of a block, which they part in two.
-- The parts of one block are joined again if they touch and agree. Separate blocks never are.
+- The parts of one block are joined again if they touch and agree, even in a new order. Separate
+  blocks never are.
 - An insertion that would push a stored cell off the sheet is refused.
 - A range or a named area that an insertion pushes partly off the sheet ends at the sheet's edge, and
   has lost nothing. One that's pushed off whole becomes `#REF!`. A formula with both kinds is listed
@@ -37,6 +42,17 @@ None.
   columns.
 - A range that's down to one cell prints as that cell, if both its ends have the same `$` signs. A
   range's ends keep the order that they were written in.
+- A range whose rows are still together after a move, in any order, covers just those rows. A torn
+  one runs from the first to the last of its rows that weren't asked to move. It has gained cells if
+  the moved rows land inside that, and otherwise it has lost cells. Its top end stays its top end,
+  and `A:A` is neither changed nor listed. The same goes for columns.
+- A move of rows or columns exits with 2 unless `--before` is one row or column of the sheet, so not
+  `9:9`. Nothing can be put after the last one, except by moving that one up or left.
+- A move is refused, with 1, if `--before` names something that's being moved. A move to where things
+  already are writes the same workbook.
+- A line of the list gives losses before gains, and ranges before names. Blocks are listed in the
+  order that they had before the edit, and the parts of each in their new order. "Moved from" is
+  where the first cell of a part was.
 - A named area whose cells are all deleted stays, as `#REF!`, and formulas keep using its name.
 - A deleted formula isn't listed. Nor is one that merely depends on a listed formula.
 - Spaces count in a sheet's name, even at its ends. `Größe` and `GRÖSSE` differ only in case, and
@@ -51,7 +67,8 @@ None.
   counts.
 - A command line that can't be parsed has no input, so it's exempt from that. That's one with an
   unknown command or option, too few or too many operands, an option with no value, or a file's name
-  that's empty or looks like an option. So is `--help`. One that only lacks `-o` isn't.
+  that's empty or looks like an option. So is `--help`. One that only lacks `-o`, or whose
+  `--before` is missing or isn't a row or column, isn't.
 - If the output is standard output, as with `-o /dev/stdout`, the losses are listed on standard
   error. If it's both of those, the edit is refused, unless it's a terminal or `/dev/null`.
 - A string that nothing uses any more is left out of the new file.
