@@ -44,6 +44,7 @@ type Edit =
   | lines(is_insert: Bool, sheet: Size, axis: Size, at: Size, count: Size)
   | insert_sheet(Size)
   | delete_sheet(Size)
+  | move_sheet(from: Size, before: Size)
 
 // Until the first edit, a line's id is its position.
 fn Model.add_sheet(edit self, position: Size) {
@@ -180,10 +181,23 @@ fn random_start(edit rng: Rng) -> (Model, Text) {
 }
 
 fn random_edit(edit rng: Rng, sheets: Size) -> Edit {
-  kind = rng.below(8)
+  kind = rng.below(9)
   if kind == 0 or sheets == 0 { return :insert_sheet(rng.below(sheets + 1)) }
   if kind == 1 { return :delete_sheet(rng.below(sheets)) }
+  if kind == 8 {
+    from = rng.below(sheets)
+    return :move_sheet(from, (from + 1 + rng.below(sheets)) % (sheets + 1))
+  }
+
   :lines(kind < 5, rng.below(sheets), rng.below(2), rng.below(8), 1 + rng.below(3))
+}
+
+// Puts `count` ids, from `at` on, just before the one that's now at `before`.
+fn move_ids(edit ids: List<Int>, at: Size, count: Size, before: Size) {
+  moved = copy ids[at..at + count]
+  ids = ids[..before].filter(id => not moved.has(id))
+    + moved
+    + ids[before..].filter(id => not moved.has(id))
 }
 
 // This leaves references and cells that use an id which is gone.
@@ -191,6 +205,7 @@ fn Model.change_ids(edit self, change: Edit) {
   match change {
     :insert_sheet(position) => @add_sheet(position)
     :delete_sheet(position) => _ = @order.remove(position)
+    :move_sheet(from, before) => move_ids(edit @order, from, 1, before)
     :lines(is_insert, sheet, axis, at, count) => for _ in 0..count {
       @next_id += 1
       edit lines = @lines[@order[sheet]][axis]
@@ -277,6 +292,7 @@ fn edited(book: Workbook, change: Edit, new_sheet: Int) -> Outcome {
   match change {
     :insert_sheet(position) => sheet_edits.insert_sheet(book, position, "Tab_{new_sheet}")
     :delete_sheet(position) => sheet_edits.delete_sheet(book, position)
+    :move_sheet(from, before) => sheet_edits.move_sheet(book, from, before)
     :lines(is_insert, sheet, axis, at, count) => {
       lines = Interval { first: at + 1, last: at + count }
       action: shift.Action = if is_insert { :insert } else { :delete }

@@ -8,7 +8,7 @@ import ./following { LineEdit }
 import ./grid { Axis }
 import ./report
 import ./restructure { NoRoom, Outcome }
-import ./sheet_edits
+import ./sheet_edits { BeforeItself }
 import ./shift { Action, Shift }
 import ./text_printer
 import ./text_reader
@@ -24,14 +24,15 @@ type Command =
   // make empty ones at B or B:D
   | insert_columns(book: cli.File, sheet: Text, columns: Text, Output)
   | delete_columns(book: cli.File, sheet: Text, columns: Text, Output)  // delete B or B:D
-  | insert_sheet(book: cli.File, name: Text, InsertSheetOptions)        // add an empty sheet
+  | insert_sheet(book: cli.File, name: Text, SheetOptions)              // add an empty sheet
   | delete_sheet(book: cli.File, sheet: Text, Output)                   // delete a sheet
+  | move_sheet(book: cli.File, sheet: Text, SheetOptions)               // reorder the sheets
 
 data Output {
   out: cli.File?,  // where to write the new workbook (required)
 }
 
-data InsertSheetOptions {
+data SheetOptions {
   before: Text?,   // the sheet that comes after it, if it's not to be the last
   out: cli.File?,  // where to write the new workbook (required)
 }
@@ -42,7 +43,7 @@ data PrintOptions {
 
 Command is cli.Cli
 Output is cli.Cli { out as "-o --out FILE" }
-InsertSheetOptions is cli.Cli { before as "--before SHEET", out as "-o --out FILE" }
+SheetOptions is cli.Cli { before as "--before SHEET", out as "-o --out FILE" }
 
 table Stage    | exit_code: u8 {
   refused      | 1
@@ -92,7 +93,7 @@ fn Command.input(self) -> cli.File {
     :build(file, _) | :print(file, _) => file
     :insert_rows(file, _, _, _) | :delete_rows(file, _, _, _) => file
     :insert_columns(file, _, _, _) | :delete_columns(file, _, _, _) => file
-    :insert_sheet(file, _, _) | :delete_sheet(file, _, _) => file
+    :insert_sheet(file, _, _) | :delete_sheet(file, _, _) | :move_sheet(file, _, _) => file
   }
 }
 
@@ -137,6 +138,8 @@ fn run(command: Command) {
       required(output.out),
       book => sheet_edits.delete_sheet(book, find_sheet(book, sheet)),
     )
+    :move_sheet(file, sheet, options) =>
+      edit_file(file, required(options.out), book => move_sheet(book, sheet, options.before))
   }
 }
 
@@ -167,7 +170,7 @@ fn edit_lines(file: cli.File, sheet: Str, shift: Shift, out: Path) {
 }
 
 fn insert_sheet(book: Workbook, name: Str, before: Text?) -> Outcome {
-  position = if before is some(next) { find_sheet(book, next) } else { book.sheets.size }
+  position = position_before(book, before)
   exact_name = as_given(name)
   sheet_edits.insert_sheet(book, position, exact_name) catch e {
     message: Text = match e {
@@ -177,6 +180,18 @@ fn insert_sheet(book: Workbook, name: Str, before: Text?) -> Outcome {
 
     fail Failure { stage: :refused, message }
   }
+}
+
+fn move_sheet(book: Workbook, name: Str, before: Text?) -> Outcome {
+  from = find_sheet(book, name)
+  sheet_edits.move_sheet(book, from, position_before(book, before)) catch BeforeItself(_) {
+    fail Failure { stage: :refused, message: "--before is the sheet that's being moved" }
+  }
+}
+
+// With no sheet to go before, it's the end.
+fn position_before(book: Workbook, next: Text?) -> Size {
+  if next is some(name) { find_sheet(book, name) } else { book.sheets.size }
 }
 
 fn find_sheet(book: Workbook, name: Str) -> Size {

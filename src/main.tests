@@ -55,6 +55,7 @@ test "every command that writes a workbook needs --out" with scenarios {
     "insert-rows orders.rbk Orders 1",
     "insert-sheet orders.rbk New",
     "delete-sheet orders.rbk Setup",
+    "move-sheet orders.rbk Setup --before Setup",
   )
   with_orders(() => {
     expect run_command(command) == failure(2, "--out is needed (see --help)")
@@ -75,6 +76,7 @@ test "no edit writes over its input" with scenarios {
     "delete-columns orders.rbk Orders B",
     "insert-sheet orders.rbk New",
     "delete-sheet orders.rbk Setup",
+    "move-sheet orders.rbk Orders",
   )
   with_orders(() => {
     before = read_file_bytes("orders.rbk")
@@ -167,6 +169,37 @@ test "sheets are inserted and deleted" with scenarios {
       "Orders!C2:C4 lost cells of Rate, now =B2*(1+Rate)",
     ]
     expect read_file_bytes("c") is some(file) and not file.contains("Tax")
+  })
+}
+
+test "a sheet is moved before another, or last, and moving it back gives the same file"
+    with scenarios {
+  with_orders(() => {
+    expect run_command("move-sheet orders.rbk setup --before ORDERS -o a") == CommandResult {}
+    expect run_command("print a").stdout.lines().filter(line => line.starts_with("sheet"))
+      == ["sheet Setup", "sheet Orders"]
+    expect run_command("move-sheet a Setup -o b") == CommandResult {}
+    expect read_file_bytes("b") == read_file_bytes("orders.rbk")
+  })
+}
+
+test "a move to where things already are writes the same workbook" with scenarios {
+  command = each("move-sheet orders.rbk Setup", "move-sheet orders.rbk Orders --before Setup")
+  with_orders(() => {
+    expect run_command("{command} -o new") == CommandResult {}
+    expect read_file_bytes("new") == read_file_bytes("orders.rbk")
+  })
+}
+
+test "a sheet isn't moved before itself, or if either name is unknown" with scenarios {
+  with_orders(() => {
+    expect run_command("move-sheet orders.rbk Setup --before SETUP -o new")
+      == failure(1, "--before is the sheet that's being moved")
+    expect run_command("move-sheet orders.rbk Setup --before Sales -o new")
+      == failure(1, "there's no sheet named Sales")
+    expect run_command("move-sheet orders.rbk Sales -o new")
+      == failure(1, "there's no sheet named Sales")
+    expect read_file_bytes("new") is none
   })
 }
 

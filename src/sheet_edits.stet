@@ -1,4 +1,5 @@
-// Inserts and deletes sheets. Tokens refer to a sheet by its position, so they're all renumbered.
+// Inserts, deletes and moves sheets. Tokens refer to a sheet by its position, so they're all
+// renumbered.
 part sheet_rules
 
 import ./formula { Token }
@@ -8,7 +9,10 @@ import ./workbook { Block, NamedArea, Sheet, Workbook }
 
 pub type Refusal = empty_name | name_taken
 
-type SheetEdit = insert(position: Size) | delete(position: Size)
+// A move was refused, since it would put a sheet before itself.
+pub data BeforeItself {}
+
+type SheetEdit = insert(position: Size) | delete(position: Size) | move(from: Size, to: Size)
 
 pub fn insert_sheet(book: Workbook, position: Size, name: Str) -> Outcome {
   require position <= book.sheets.size
@@ -47,12 +51,40 @@ pub fn delete_sheet(book: Workbook, position: Size) -> Outcome {
   renumbered(book, :delete(position))
 }
 
+// Puts a sheet just before the one that's now at `before`, or last if that's the number of sheets.
+pub fn move_sheet(book: Workbook, from: Size, before: Size) -> Outcome {
+  require from < book.sheets.size, before <= book.sheets.size
+
+  claim fails == (before == from)
+
+  // Every sheet keeps its cells, and nothing is listed.
+  spec change = SheetEdit.move(from, if before > from { before - 1 } else { before })
+  claim if succeeds {
+    result.book.sheets.size == book.sheets.size
+      and sheets_follow(change, book.sheets, result.book.sheets)
+      and names_follow(change, book.names, result.book.names, result.names_lost)
+      and result.book.strings == book.strings
+      and result.losses.is_empty()
+  }
+
+  if before == from { fail BeforeItself {} }
+
+  to = if before > from { before - 1 } else { before }
+  var outcome = renumbered(book, :move(from, to))
+  sheet = outcome.book.sheets.remove(from)
+  outcome.book.sheets.insert(to, sheet)
+  outcome
+}
+
 // Returns a sheet's new position, or none if it's the deleted one.
 fn SheetEdit.moved(self, sheet: Size) -> Size? {
   match self {
     :insert(position) => if sheet < position { sheet } else { sheet + 1 }
     :delete(position) if sheet == position => none
     :delete(position) => if sheet < position { sheet } else { sheet - 1 }
+    :move(from, to) if sheet == from => to
+    :move(from, to) if from < sheet <= to => sheet - 1
+    :move(from, to) => if to <= sheet < from { sheet + 1 } else { sheet }
   }
 }
 
@@ -89,8 +121,8 @@ fn SheetEdit.follow_token(self, token: Token) -> Token {
   :reference(@follow(target) else return formula.lost_reference)
 }
 
-// Returns the sheets that survive, with their references renumbered. No cell moves within its
-// sheet, so the cells of a block still agree.
+// Returns the sheets that survive, in their old order, with their references renumbered. No cell
+// moves within its sheet, so the cells of a block still agree.
 fn renumbered(book: Workbook, change: SheetEdit) -> Outcome {
   claim result.book.strings == book.strings
   claim names_follow(change, book.names, result.book.names, result.names_lost)

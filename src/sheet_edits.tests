@@ -21,6 +21,29 @@ test "a sheet can be inserted anywhere, and no formula changes" {
   expect outcome.losses.is_empty() and not outcome.names_lost.has(true)
 }
 
+// Returns the named areas, and then each sheet, as they're printed.
+fn sections(book: Workbook) -> List<Text> {
+  "{printed(book)}\n".split_text("sheet ").map(section => Text(section))
+}
+
+test "a sheet can be moved anywhere but before itself, and everything prints as it did" {
+  (from, before) = (each(0..3), each(0..=3))
+  book = text_reader.read(linked)
+  if before == from {
+    expect move_sheet(book, from, before) fails BeforeItself {}
+    return
+  }
+
+  var expected = sections(book)
+  moved = replace(edit expected[1 + from], "")
+  expected.insert(1 + before, moved)
+  expected.retain(section => not section.is_empty())
+
+  outcome = move_sheet(book, from, before)
+  expect sections(outcome.book) == expected
+  expect outcome.losses.is_empty() and not outcome.names_lost.has(true)
+}
+
 test "references to a deleted sheet become errors, and the rest keep their sheets" {
   book = text_reader.read(linked)
   outcome = delete_sheet(book, 1)

@@ -1,4 +1,4 @@
-// What inserting or deleting a sheet has to do to a workbook. Only claims use these terms.
+// What inserting, deleting or moving a sheet has to do to a workbook. Only claims use these terms.
 part of sheet_edits
 
 // Returns where a sheet goes, or none if it's deleted.
@@ -6,6 +6,11 @@ spec fn destination(change: SheetEdit, sheet: Int) -> Int? {
   match change {
     :insert(at) => if sheet >= at { sheet + 1 } else { sheet }
     :delete(at) => if sheet > at { sheet - 1 } else if sheet < at { sheet } else { none }
+    :move(from, to) => {
+      // The sheet is taken out, and then put back among the others.
+      among_others = if sheet > from { sheet - 1 } else { sheet }
+      if sheet == from { to } else if among_others >= to { among_others + 1 } else { among_others }
+    }
   }
 }
 

@@ -49,3 +49,7 @@ awk 'BEGIN { for (n = 1; n <= 100000; n++) printf "sheet S%d\nB1 =S1!A1+S%d!A1\n
 "$PROGRAM" delete-sheet more S1 -o fewer > losses
 expect "$(wc -l < losses)" 99999
 expect "$(tail -n 1 losses)" 'S100000!B1 lost cells of S1!A1, now =#REF!+S100000!A1'
+"$PROGRAM" move-sheet many S1 -o last > losses
+expect "$(wc -c < losses)" 0
+"$PROGRAM" print last > printed
+{ tail -n +3 many.txt; head -n 2 many.txt; } | cmp - printed

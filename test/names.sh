@@ -43,6 +43,10 @@ for name in Größe "$(printf 'o\314\210')" कीमत 📈 "$(printf '\357\27
   has_sheets S "$name"
   "$PROGRAM" insert-sheet named T --before "$name" -o new
   has_sheets S T "$name"
+  "$PROGRAM" move-sheet named "$name" --before S -o new
+  has_sheets "$name" S
+  "$PROGRAM" move-sheet named S --before "$name" -o new
+  has_sheets S "$name"
   for action in insert delete; do
     "$PROGRAM" "$action-rows" named "$name" 1 -o new
     "$PROGRAM" "$action-columns" named "$name" A -o new
@@ -58,6 +62,8 @@ for bytes in '\366' 'a\200' 'a\303' '\300\257' '\355\240\200' '\364\220\200\200'
   refused delete-sheet named "$name"
   refused insert-sheet named "$name"
   refused insert-sheet named T --before "$name"
+  refused move-sheet named "$name"
+  refused move-sheet book S --before "$name"
   for action in insert delete; do
     refused "$action-rows" named "$name" 1
     refused "$action-columns" named "$name" A

@@ -52,6 +52,8 @@ insert-columns $input S A -o /dev/stdout
 delete-columns $input S A -o /dev/stderr
 insert-sheet --before S $input New -o new
 delete-sheet $input S -o new
+move-sheet $input S -o new
+move-sheet $input S --before S -o new
 delete-sheet $input S -o book
 delete-sheet $input S -o no/new
 delete-rows $input S 0 -o new
