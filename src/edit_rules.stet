@@ -1,10 +1,11 @@
 // What a row or column edit has to do to the cells of a workbook. Only claims use these terms. They
 // build on the rules for one reference, which following.stet proves.
+import ./effects { Affected, Effect }
 import ./following { Host, LineEdit }
 import ./formula { Token }
 import ./grid { Area, Axis, Interval, Line }
 import ./reference { Reference }
-import ./restructure { Loss }
+import ./restructure { Entry }
 import ./workbook { Block, Content, NamedArea, Sheet, tokens_of }
 
 // Returns where a line goes, or none if it's gone or was never on the sheet.
@@ -32,13 +33,6 @@ pub spec fn tokens_follow(change: LineEdit, host: Host, was: [Token], now: [Toke
 pub spec fn content_follows(change: LineEdit, host: Host, was: Content, now: Content) -> Bool {
   :formula(tokens) = was else return identical(now, was)
   now is :formula(written) and tokens_follow(change, host, tokens, written)
-}
-
-// The token is a reference, and some of its cells are deleted, or all are pushed off the sheet.
-pub spec fn loses_cells(change: LineEdit, host: Host, token: Token) -> Bool {
-  token is :reference(target)
-    and change.applies_to(target, host)
-    and change.takes_from(target, host)
 }
 
 // Returns an area's columns in a row edit, and its rows in a column edit.
@@ -112,12 +106,12 @@ pub proof fn no_cell_is_overwritten(
 
 // A named area changes just as a fixed reference to its cells would, in a formula anywhere. It's
 // listed if that would be, and so never once it's #REF!.
-spec fn name_follows(change: LineEdit, was: NamedArea, now: NamedArea, is_in_list: Bool) -> Bool {
+spec fn name_follows(change: LineEdit, was: NamedArea, now: NamedArea, effect: Effect?) -> Bool {
   if now.name != was.name { return false }
-  target = was.target else return now.target is none and not is_in_list
+  target = was.target else return now.target is none and effect is none
   every host: Host {
     if is_pinned(target, change.shift.axis) and change.applies_to(target, host) {
-      now.target == change.follow(target, host) and is_in_list == change.takes_from(target, host)
+      now.target == change.follow(target, host) and effect == change.effect_on(target, host)
     }
   }
 }
@@ -126,11 +120,11 @@ pub spec fn names_follow(
   change: LineEdit,
   was: [NamedArea],
   now: [NamedArea],
-  names_lost: [Bool],
+  name_effects: [Effect?],
 ) -> Bool {
   now.size == was.size
-    and names_lost.size == was.size
-    and every at in 0..was.size { name_follows(change, was[at], now[at], names_lost[at]) }
+    and name_effects.size == was.size
+    and every at in 0..was.size { name_follows(change, was[at], now[at], name_effects[at]) }
 }
 
 spec fn is_pinned(target: Reference, axis: Axis) -> Bool {
@@ -138,9 +132,18 @@ spec fn is_pinned(target: Reference, axis: Axis) -> Bool {
     and if target.along(axis) is some(span) { span.first is :fixed(_) and span.last is :fixed(_) }
 }
 
-// The token loses cells, itself or through a named area.
-pub spec fn is_lost(change: LineEdit, host: Host, names_lost: [Bool], token: Token) -> Bool {
-  loses_cells(change, host, token) or (token is :name(name) and names_lost.get(name) == true)
+// Returns how a token is affected, itself or through a named area.
+pub spec fn effect_on(
+  change: LineEdit,
+  host: Host,
+  name_effects: [Effect?],
+  token: Token,
+) -> Effect? {
+  match token {
+    :reference(target) if change.applies_to(target, host) => change.effect_on(target, host)
+    :name(name) if name < name_effects.size => name_effects[name]
+    else => none
+  }
 }
 
 // An insertion lists a named area just when it has turned it into #REF!.
@@ -148,15 +151,15 @@ pub proof fn an_insertion_lists_just_the_broken_names(
   change: LineEdit,
   was: NamedArea,
   now: NamedArea,
-  is_in_list: Bool,
+  effect: Effect?,
   host: Host,
 ) {
-  require change.shift.action is :insert, name_follows(change, was, now, is_in_list)
+  require change.shift.action is :insert, name_follows(change, was, now, effect)
   require if was.target is some(target) {
     is_pinned(target, change.shift.axis) and change.applies_to(target, host)
   }
 
-  claim is_in_list == (was.target is not none and now.target is none)
+  claim if was.target is not none and now.target is none { effect == :lost } else { effect is none }
 }
 
 // An insertion lists a formula's token just when it has turned it into #REF!, or it's a listed
@@ -164,80 +167,88 @@ pub proof fn an_insertion_lists_just_the_broken_names(
 pub proof fn an_insertion_lists_just_the_broken_tokens(
   change: LineEdit,
   host: Host,
-  names_lost: [Bool],
+  name_effects: [Effect?],
   was: Token,
   now: Token,
 ) {
   require change.shift.action is :insert, token_follows(change, host, was, now)
 
-  claim is_lost(change, host, names_lost, was) == match was {
-    :reference(_) => now is :constant(:error(:lost_reference))
-    :name(name) => name < names_lost.size and names_lost[name]
-    else => false
+  spec effect = effect_on(change, host, name_effects, was)
+  claim match was {
+    :reference(_) if now is :constant(:error(:lost_reference)) => effect == :lost
+    :name(name) if name < name_effects.size => effect == name_effects[name]
+    else => effect is none
   }
 }
 
-// `lost` has all that a cell's formula lost, and nothing else.
-pub spec fn are_its_losses(
+// `affected` has each token of a cell's formula that's affected, with its effect, and nothing else.
+pub spec fn are_its_effects(
   change: LineEdit,
   host: Host,
-  names_lost: [Bool],
+  name_effects: [Effect?],
   tokens: [Token],
-  lost: [Token],
+  affected: [Affected],
 ) -> Bool {
-  (every token in lost {
-    tokens.has(token) and is_lost(change, host, names_lost, token)
+  (every item in affected {
+    tokens.has(item.token) and effect_on(change, host, name_effects, item.token) == item.effect
   })
     and every token in tokens {
-      if is_lost(change, host, names_lost, token) { lost.has(token) }
+      if effect_on(change, host, name_effects, token) is some(effect) {
+        affected.has(Affected { token, effect })
+      }
     }
 }
 
-// Each cell that's listed was a cell of the block, lost just what the entry says, and now has the
-// formula that it gives. The first of them was at `old_host`.
-pub spec fn is_true_of(change: LineEdit, names_lost: [Bool], block: Block, loss: Loss) -> Bool {
+// Each cell that's listed was a cell of the block, was affected just as the entry says, and now has
+// the formula that it gives. The first of them was at `old_host`.
+pub spec fn is_true_of(
+  change: LineEdit,
+  name_effects: [Effect?],
+  block: Block,
+  entry: Entry,
+) -> Bool {
   opaque
 
   axis = change.shift.axis
-  (was, now) = (along(block.area, axis), along(loss.area, axis))
+  (was, now) = (along(block.area, axis), along(entry.area, axis))
   tokens = tokens_of(block.content)
-  not loss.lost.is_empty()
-    and across(loss.area, axis) == across(block.area, axis)
-    and across(loss.old_host, axis).first == across(block.area, axis).first
-    and destination(change, loss.sheet, along(loss.old_host, axis).first) == now.first
+  not entry.affected.is_empty()
+    and across(entry.area, axis) == across(block.area, axis)
+    and across(entry.old_host, axis).first == across(block.area, axis).first
+    and destination(change, entry.sheet, along(entry.old_host, axis).first) == now.first
     and every new_line in now.first..=now.last {
       any line in was.first..=was.last {
-        destination(change, loss.sheet, line) == new_line
-          and tokens_follow(change, Host { sheet: loss.sheet, line }, tokens, loss.tokens)
-          and are_its_losses(
+        destination(change, entry.sheet, line) == new_line
+          and tokens_follow(change, Host { sheet: entry.sheet, line }, tokens, entry.tokens)
+          and are_its_effects(
             change,
-            Host { sheet: loss.sheet, line },
-            names_lost,
+            Host { sheet: entry.sheet, line },
+            name_effects,
             tokens,
-            loss.lost,
+            entry.affected,
           )
       }
     }
 }
 
-// Each cell of the block that survives and lost something is in one of the entries.
+// Each cell of the block that survives and was affected is in one of the entries.
 pub spec fn is_listed(
   change: LineEdit,
   sheet: Size,
-  names_lost: [Bool],
+  name_effects: [Effect?],
   block: Block,
-  losses: [Loss],
+  entries: [Entry],
 ) -> Bool {
   was = along(block.area, change.shift.axis)
   every line in was.first..=was.last {
     if destination(change, sheet, line) is some(new_line)
         and any token in tokens_of(block.content) {
-          is_lost(change, Host { sheet, line }, names_lost, token)
+          effect_on(change, Host { sheet, line }, name_effects, token) is not none
         } {
-      any loss in losses {
-        loss.sheet == sheet
-          and along(loss.area, change.shift.axis).has(new_line)
-          and is_true_of(change, names_lost, block, loss)
+      any entry in entries {
+        entry.sheet == sheet
+          and along(entry.area, change.shift.axis).has(new_line)
+          and is_true_of(change, name_effects, block, entry)
       }
     }
   }
@@ -246,14 +257,15 @@ pub spec fn is_listed(
 pub spec fn lists_exactly(
   change: LineEdit,
   sheets: [Sheet],
-  names_lost: [Bool],
-  losses: [Loss],
+  name_effects: [Effect?],
+  entries: [Entry],
 ) -> Bool {
   (every at, sheet in sheets {
-    every block in sheet.blocks { is_listed(change, at, names_lost, block, losses) }
+    every block in sheet.blocks { is_listed(change, at, name_effects, block, entries) }
   })
-    and every loss in losses {
-      loss.sheet < sheets.size
-        and any block in sheets[loss.sheet].blocks { is_true_of(change, names_lost, block, loss) }
+    and every entry in entries {
+      entry.sheet < sheets.size and any block in sheets[entry.sheet].blocks {
+        is_true_of(change, name_effects, block, entry)
+      }
     }
 }

@@ -1,4 +1,5 @@
 // Rewrites a reference so that it follows its cells when rows or columns are inserted or deleted.
+import ./effects { Effect }
 import ./grid { Axis, Interval, Line }
 import ./reference { Coordinate, Reference, Span }
 import ./shift { Shift }
@@ -38,21 +39,15 @@ pub fn LineEdit.follow(self, target: Reference, host: Host) -> Reference? {
   })
 }
 
-// Returns true if the reference counts as a loss: any of its cells are deleted, or all of them are
-// pushed off the sheet.
-pub fn LineEdit.takes_from(self, target: Reference, host: Host) -> Bool {
+// Returns why the reference is listed, or none if it isn't.
+pub fn LineEdit.effect_on(self, target: Reference, host: Host) -> Effect? {
   require @applies_to(target, host)
 
-  if not @reaches(target, host) { return false }
+  if not @reaches(target, host) { return none }
 
   // A whole column has all that it had after rows are inserted, and a whole row after columns are.
-  span = target.along(@shift.axis) else return @shift.action is :delete
-  lines = Interval.between(span.first.target(host.line), span.last.target(host.line))
-  gone = @shift.gone()
-  match @shift.action {
-    :delete => lines.overlaps(gone)
-    :insert => gone.has(lines.first) and gone.has(lines.last)
-  }
+  span = target.along(@shift.axis) else return if @shift.action is :delete { :lost } else { none }
+  @shift.effect_on(Interval.between(span.first.target(host.line), span.last.target(host.line)))
 }
 
 // Returns how many of a sheet's lines after this one share its fate.
@@ -61,7 +56,7 @@ pub fn LineEdit.alike_after(self, host: Host) -> Size {
 }
 
 // Returns how many hosts on the following lines are sure to get the same answers from `follow` and
-// `takes_from`. With this a block is rewritten a stretch at a time, however many cells it has.
+// `effect_on`. With this a block is rewritten a stretch at a time, however many cells it has.
 pub fn LineEdit.agreeing_after(self, target: Reference, host: Host) -> Size {
   require @applies_to(target, host)
 
@@ -149,8 +144,9 @@ pub proof fn loses_what_is_gone(change: LineEdit, target: Reference, host: Host)
 
   spec axis = change.shift.axis
   spec sheet = target.sheet else host.sheet
+  spec effect = change.effect_on(target, host)
   claim if change.shift.action is :delete {
-    change.takes_from(target, host) == any line: Line {
+    (effect == :lost) == any line: Line {
       line <= axis.size
         and covers(target, axis, host.line, line)
         and change.moved(sheet, line) is none
@@ -158,7 +154,7 @@ pub proof fn loses_what_is_gone(change: LineEdit, target: Reference, host: Host)
   }
 
   claim if change.shift.action is :insert {
-    change.takes_from(target, host) == every line: Line {
+    (effect == :lost) == every line: Line {
       if line <= axis.size and covers(target, axis, host.line, line) {
         change.moved(sheet, line) is none
       }
@@ -172,8 +168,11 @@ pub proof fn whole_lines_stay(change: LineEdit, target: Reference, host: Host) {
   require change.applies_to(target, host), target.along(change.shift.axis) is none
 
   claim change.follow(target, host) == target
-  claim change.takes_from(target, host)
-    == (change.shift.action is :delete and (target.sheet else host.sheet) == change.sheet)
+  claim if change.shift.action is :delete and (target.sheet else host.sheet) == change.sheet {
+    change.effect_on(target, host) == :lost
+  } else {
+    change.effect_on(target, host) is none
+  }
 }
 
 // Nothing else about a reference changes: its sheet, its other axis, or where it has a $.
@@ -197,5 +196,5 @@ pub proof fn a_stretch_agrees(change: LineEdit, target: Reference, host: Host, l
   require host.line <= later.line <= host.line + change.agreeing_after(target, host)
 
   claim change.follow(target, later) == change.follow(target, host)
-  claim change.takes_from(target, later) == change.takes_from(target, host)
+  claim change.effect_on(target, later) == change.effect_on(target, host)
 }

@@ -11,7 +11,7 @@ fn followed(action: Action, address: Str, home: Size = 0, sheet: Size? = none) -
 
   after = change.follow(target, host) else return "gone"
   text = after.address(Area.cell(change.moved(home, 9) else panic("row 9 survives"), 1))
-  if change.takes_from(target, host) { "{text}, smaller" } else { text }
+  if change.effect_on(target, host) == :lost { "{text}, smaller" } else { text }
 }
 
 expect followed(:insert, "B2") == "B2"

@@ -24,6 +24,10 @@ pub fn Interval.size(self) -> Line { @last - @first + 1 }
 
 pub fn Interval.has(self, line: Int) -> Bool { @first <= line <= @last }
 
+pub fn Interval.includes(self, other: Interval) -> Bool {
+  @first <= other.first and other.last <= @last
+}
+
 pub fn Interval.overlaps(self, other: Interval) -> Bool {
   @first <= other.last and other.first <= @last
 }

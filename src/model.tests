@@ -2,6 +2,7 @@
 // finds where a line went by really inserting into and removing from a list. Pairs are (row,
 // column).
 import random { Rng }
+import ./effects
 import ./file_reader
 import ./file_writer
 import ./following { LineEdit }
@@ -245,7 +246,8 @@ fn check(trial: Trial) {
   book = file_reader.decode(file_writer.encode(outcome.book))
   lines = printed(book, :cells).lines().map(line => Text(line))
   (named, is_name_lost) = trial.new_range(trial.named, 0)
-  expect lines[0] == "name Area = {trial.spell(named)}" and outcome.names_lost == [is_name_lost]
+  expect lines[0] == "name Area = {trial.spell(named)}"
+  expect outcome.name_effects == [if is_name_lost { some(effects.Effect.lost) } else { none }]
 
   var cells = List<Text>(), losers = List<Text>(), sheet = ""
   for line in lines[1..] {
@@ -256,10 +258,10 @@ fn check(trial: Trial) {
     }
   }
 
-  for loss in outcome.losses {
-    for row in loss.area.rows.first..=loss.area.rows.last {
-      for column in loss.area.columns.first..=loss.area.columns.last {
-        losers.push("{sheet_names[loss.sheet]}!{grid.Area.cell(row, column)}")
+  for entry in outcome.entries {
+    for row in entry.area.rows.first..=entry.area.rows.last {
+      for column in entry.area.columns.first..=entry.area.columns.last {
+        losers.push("{sheet_names[entry.sheet]}!{grid.Area.cell(row, column)}")
       }
     }
   }

@@ -1,33 +1,46 @@
-// Lists the named areas and formulas that lost something in an edit.
+// Lists the named areas and formulas that an edit affected.
+import ./effects { Effect }
 import ./formula_printer
-import ./restructure { Loss, Outcome }
+import ./restructure { Entry, Outcome }
 import ./words
 import ./workbook { Workbook }
 
-// What was lost is spelled as it was before the edit, and everything else as it is after.
+// What was affected is spelled as it was before the edit, and everything else as it is after.
 pub fn print<E>(before: Workbook, outcome: Outcome, print_line: fn(Str) fails E) {
   after = outcome.book
   for position, named in after.names {
-    if not outcome.names_lost[position] { continue }
+    effect = outcome.name_effects[position] else continue
     was = formula_printer.spell_target(before, before.names[position])
     now = formula_printer.spell_target(after, named)
-    print_line("name {named.name} lost cells of {was}, now {now}")
+    print_line("name {named.name} {effect.phrase} {was}, now {now}")
   }
 
-  for loss in outcome.losses {
-    place = "{words.sheet_label(after.sheets[loss.sheet].name)}!{loss.area}"
-    origin = if loss.old_host == loss.area.top_left() {
+  for entry in outcome.entries {
+    place = "{words.sheet_label(after.sheets[entry.sheet].name)}!{entry.area}"
+    origin = if entry.old_host == entry.area.top_left() {
       ""
     } else {
-      " (moved from {loss.old_host})"
+      " (moved from {entry.old_host})"
     }
 
-    now = formula_printer.spell(after, loss.tokens, loss.area)
-    print_line("{place}{origin} lost cells of {what_was_lost(before, loss)}, now ={now}")
+    now = formula_printer.spell(after, entry.tokens, entry.area)
+    print_line("{place}{origin} {what_happened(before, entry)}, now ={now}")
   }
 }
 
-fn what_was_lost(before: Workbook, loss: Loss) -> Text {
-  spelled = loss.lost.map(token => formula_printer.spell_operand(before, token, loss.old_host))
-  Set.of(spelled).keys().join(" and ")
+fn what_happened(before: Workbook, entry: Entry) -> Text {
+  var clauses = List<Text>()
+  for effect in Effect.all {
+    var spelled = Set<Text>()
+    for item in entry.affected {
+      if item.effect != effect { continue }
+      _ = spelled.add(formula_printer.spell_operand(before, item.token, entry.old_host))
+    }
+
+    if not spelled.is_empty() {
+      clauses.push("{effect.phrase} {spelled.keys().join(" and ")}")
+    }
+  }
+
+  clauses.join(", ")
 }

@@ -2,21 +2,29 @@
 part restructure_lemmas
 
 import ./edit_rules {
-  across, along, are_its_losses, destination, is_kept, is_listed, is_piece, is_true_of,
+  across, along, are_its_effects, destination, is_kept, is_listed, is_piece, is_true_of,
   lists_exactly, names_follow, sheet_follows,
 }
+import ./effects { Affected, Effect }
 import ./following { Host, LineEdit }
 import ./formula { Token }
 import ./grid { Area, Axis, Interval }
 import ./splitting { Stretch }
 import ./workbook { Block, NamedArea, Sheet, Workbook, are_apart, have_no_overlap }
 
-// Cells that share a formula and lost the same things. The `lost` tokens are from the workbook
-// before the edit, where the first of these cells was `old_host`. The rest is from after it.
-pub data Loss { sheet: Size, area: Area, tokens: List<Token>, old_host: Area, lost: List<Token> }
+// A line of the list: cells that share a formula and were affected alike. The `affected` tokens are
+// from the workbook before the edit, where the first of these cells was `old_host`. The rest is
+// from after it.
+pub data Entry {
+  sheet: Size,
+  area: Area,
+  tokens: List<Token>,
+  old_host: Area,
+  affected: List<Affected>,
+}
 
-// `names_lost` says of each named area whether it lost any cells.
-pub data Outcome { book: Workbook, names_lost: List<Bool> = [], losses: List<Loss> = [] }
+// `name_effects` has an item for each named area, which is none unless it's listed.
+pub data Outcome { book: Workbook, name_effects: List<Effect?> = [], entries: List<Entry> = [] }
 
 // An insertion was refused, since it would push some of this block off the sheet.
 pub data NoRoom { block: Area }
@@ -42,12 +50,12 @@ pub fn edit_lines(book: Workbook, change: LineEdit) -> Outcome {
   }
 
   claim if succeeds {
-    names_follow(change, book.names, result.book.names, result.names_lost)
+    names_follow(change, book.names, result.book.names, result.name_effects)
   }
 
   // Every formula that lost something is listed, and no other is.
   claim if succeeds {
-    lists_exactly(change, book.sheets, result.names_lost, result.losses)
+    lists_exactly(change, book.sheets, result.name_effects, result.entries)
   }
 
   shift = change.shift
@@ -58,8 +66,8 @@ pub fn edit_lines(book: Workbook, change: LineEdit) -> Outcome {
   }
 
   names = book.names.map(named => edited_name(change, named))
-  names_lost = book.names.map(named => is_name_lost(change, named))
-  var sheets = List<Sheet>(), losses = List<Loss>()
+  name_effects = book.names.map(named => effect_on_name(change, named))
+  var sheets = List<Sheet>(), entries = List<Entry>()
   for position, sheet in book.sheets {
     invariant sheets.size == position
     invariant every at, done in sheets {
@@ -67,28 +75,28 @@ pub fn edit_lines(book: Workbook, change: LineEdit) -> Outcome {
         and sheet_follows(change, at, book.sheets[at].blocks, done.blocks)
     }
 
-    invariant lists_exactly(change, book.sheets[..position], names_lost, losses)
+    invariant lists_exactly(change, book.sheets[..position], name_effects, entries)
 
-    blocks = edited_blocks(change, position, sheet.blocks, names_lost, edit losses)
+    blocks = edited_blocks(change, position, sheet.blocks, name_effects, edit entries)
     sheets.push(Sheet { name: sheet.name, blocks })
   }
 
-  Outcome { book: Workbook { strings: book.strings, names, sheets }, names_lost, losses }
+  Outcome { book: Workbook { strings: book.strings, names, sheets }, name_effects, entries }
 }
 
 fn edited_blocks(
   change: LineEdit,
   sheet: Size,
   before: [Block],
-  names_lost: [Bool],
-  edit losses: List<Loss>,
+  name_effects: [Effect?],
+  edit entries: List<Entry>,
 ) -> List<Block> {
   claim sheet_follows(change, sheet, before, result)
-  claim (old losses).is_prefix_of(losses)
-  claim every block in before { is_listed(change, sheet, names_lost, block, losses) }
-  claim every at in (old losses).size..losses.size {
-    losses[at].sheet == sheet
-      and any block in before { is_true_of(change, names_lost, block, losses[at]) }
+  claim (old entries).is_prefix_of(entries)
+  claim every block in before { is_listed(change, sheet, name_effects, block, entries) }
+  claim every at in (old entries).size..entries.size {
+    entries[at].sheet == sheet
+      and any block in before { is_true_of(change, name_effects, block, entries[at]) }
   }
 
   axis = change.shift.axis
@@ -102,7 +110,7 @@ fn edited_blocks(
     invariant if have_no_overlap(before) { have_no_overlap(blocks) }
 
     stretches = splitting.stretches(change, sheet, block.area.along(axis), block.content.tokens())
-    add_losses(edit losses, change, sheet, block, stretches, names_lost)
+    add_entries(edit entries, change, sheet, block, stretches, name_effects)
     spec earlier = blocks
     add_pieces(edit blocks, change, sheet, block, stretches)
     proof pieces_stay_apart(change, sheet, before, done, earlier, blocks)
@@ -123,8 +131,8 @@ fn edited_name(change: LineEdit, named: NamedArea) -> NamedArea {
   NamedArea { name: named.name, target: change.follow(target, name_host(change)) }
 }
 
-fn is_name_lost(change: LineEdit, named: NamedArea) -> Bool {
-  named.target is some(target) and change.takes_from(target, name_host(change))
+fn effect_on_name(change: LineEdit, named: NamedArea) -> Effect? {
+  change.effect_on(try named.target, name_host(change))
 }
 
 // Adds what becomes of a block. It's split only where its cells disagree, or new lines part them.
@@ -176,13 +184,13 @@ fn add_pieces(
   }
 }
 
-fn add_losses(
-  edit losses: List<Loss>,
+fn add_entries(
+  edit entries: List<Entry>,
   change: LineEdit,
   sheet: Size,
   block: Block,
   stretches: [Stretch],
-  names_lost: [Bool],
+  name_effects: [Effect?],
 ) {
   spec lines = along(block.area, change.shift.axis)
   proved require splitting.cover(change, sheet, lines, stretches)
@@ -190,52 +198,48 @@ fn add_losses(
     splitting.is_right(change, sheet, lines, block.content.tokens(), stretch)
   }
 
-  claim (old losses).is_prefix_of(losses)
-  claim every at in (old losses).size..losses.size {
-    losses[at].sheet == sheet and is_true_of(change, names_lost, block, losses[at])
+  claim (old entries).is_prefix_of(entries)
+  claim every at in (old entries).size..entries.size {
+    entries[at].sheet == sheet and is_true_of(change, name_effects, block, entries[at])
   }
 
-  claim is_listed(change, sheet, names_lost, block, losses)
+  claim is_listed(change, sheet, name_effects, block, entries)
 
   axis = change.shift.axis
-  first_loss = losses.size
-  lost_names = lost_names_in(block.content.tokens(), names_lost)
+  first_entry = entries.size
+  names = effects.affected_names(block.content.tokens(), name_effects)
   for done, stretch in stretches {
-    invariant (old losses).is_prefix_of(losses)
-    invariant every at in first_loss..losses.size {
-      losses[at].sheet == sheet and is_true_of(change, names_lost, block, losses[at])
+    invariant (old entries).is_prefix_of(entries)
+    invariant every at in first_entry..entries.size {
+      entries[at].sheet == sheet and is_true_of(change, name_effects, block, entries[at])
     }
 
     invariant every earlier in stretches[..done] {
-      (earlier.lost.is_empty() and lost_names.is_empty())
-        or any at in first_loss..losses.size { includes(along(losses[at].area, axis), earlier.now) }
+      (earlier.affected.is_empty() and names.is_empty()) or any at in first_entry..entries.size {
+        includes(along(entries[at].area, axis), earlier.now)
+      }
     }
 
-    if stretch.lost.is_empty() and lost_names.is_empty() { continue }
-    loss = Loss {
+    if stretch.affected.is_empty() and names.is_empty() { continue }
+    entry = Entry {
       sheet,
       area: block.area.replacing(axis, stretch.now),
       tokens: stretch.tokens,
       old_host: block.area.replacing(axis, stretch.was).top_left(),
-      lost: stretch.lost + lost_names,
+      affected: stretch.affected + names,
     }
 
-    proof a_stretch_is_a_loss(change, names_lost, block, stretch, loss)
-    if edit losses[first_loss..].last() is some(last)
-        and last.tokens == loss.tokens
-        and last.lost == loss.lost
-        and joined(last.area, loss.area, axis) is some(both) {
-      proof joining_makes_a_loss(change, names_lost, block, last, loss, both)
+    proof a_stretch_is_an_entry(change, name_effects, block, stretch, entry)
+    if edit entries[first_entry..].last() is some(last)
+        and last.tokens == entry.tokens
+        and last.affected == entry.affected
+        and joined(last.area, entry.area, axis) is some(both) {
+      proof joining_makes_an_entry(change, name_effects, block, last, entry, both)
       last.area = both
     } else {
-      losses.push(loss)
+      entries.push(entry)
     }
   }
-}
-
-// Returns the tokens that use a named area which lost cells.
-pub fn lost_names_in(tokens: [Token], names_lost: [Bool]) -> List<Token> {
-  tokens.filter(token => token is :name(name) and names_lost[name])
 }
 
 // Returns two pieces of one block as a single area, if the second begins where the first ends.

@@ -102,43 +102,45 @@ proof fn pieces_stay_apart(
   claim if have_no_overlap(before) and have_no_overlap(earlier) { have_no_overlap(blocks) }
 }
 
-proof fn a_stretch_is_a_loss(
+proof fn a_stretch_is_an_entry(
   change: LineEdit,
-  names_lost: [Bool],
+  name_effects: [Effect?],
   block: Block,
   stretch: Stretch,
-  loss: Loss,
+  entry: Entry,
 ) {
   spec axis = change.shift.axis
   spec tokens = block.content.tokens()
 
-  require splitting.is_right(change, loss.sheet, along(block.area, axis), tokens, stretch)
-  require loss.area == block.area.replacing(axis, stretch.now)
-  require loss.old_host == block.area.replacing(axis, stretch.was).top_left()
-  require identical(loss.tokens, stretch.tokens), not loss.lost.is_empty()
+  require splitting.is_right(change, entry.sheet, along(block.area, axis), tokens, stretch)
+  require entry.area == block.area.replacing(axis, stretch.now)
+  require entry.old_host == block.area.replacing(axis, stretch.was).top_left()
+  require identical(entry.tokens, stretch.tokens), not entry.affected.is_empty()
   require every line in stretch.was.first..=stretch.was.last {
-    are_its_losses(change, Host { sheet: loss.sheet, line }, names_lost, tokens, loss.lost)
+    are_its_effects(change, Host { sheet: entry.sheet, line }, name_effects, tokens, entry.affected)
   }
 
-  claim is_true_of(change, names_lost, block, loss)
+  claim is_true_of(change, name_effects, block, entry)
 
   prove every new_line in stretch.now.first..=stretch.now.last {
-    destination(change, loss.sheet, new_line - stretch.now.first + stretch.was.first) == new_line
+    destination(change, entry.sheet, new_line - stretch.now.first + stretch.was.first) == new_line
   }
 }
 
-proof fn joining_makes_a_loss(
+proof fn joining_makes_an_entry(
   change: LineEdit,
-  names_lost: [Bool],
+  name_effects: [Effect?],
   block: Block,
-  first: Loss,
-  second: Loss,
+  first: Entry,
+  second: Entry,
   both: Area,
 ) {
-  require is_true_of(change, names_lost, block, first),
-    is_true_of(change, names_lost, block, second)
-  require first.sheet == second.sheet, first.tokens == second.tokens, first.lost == second.lost
+  require is_true_of(change, name_effects, block, first),
+    is_true_of(change, name_effects, block, second)
+  require first.sheet == second.sheet,
+    first.tokens == second.tokens,
+    first.affected == second.affected
   require joined(first.area, second.area, change.shift.axis) == both
 
-  claim is_true_of(change, names_lost, block, Loss { ..first, area: both })
+  claim is_true_of(change, name_effects, block, Entry { ..first, area: both })
 }

@@ -2,9 +2,10 @@
 // renumbered.
 part sheet_rules
 
+import ./effects { Affected, Effect }
 import ./formula { Token }
 import ./reference { Reference }
-import ./restructure { Loss, Outcome }
+import ./restructure { Entry, Outcome }
 import ./workbook { Block, NamedArea, Sheet, Workbook }
 
 pub type Refusal = empty_name | name_taken
@@ -25,9 +26,9 @@ pub fn insert_sheet(book: Workbook, position: Size, name: Str) -> Outcome {
       and result.book.sheets[position].name == name
       and result.book.sheets[position].blocks.is_empty()
       and sheets_follow(:insert(position), book.sheets, result.book.sheets)
-      and names_follow(:insert(position), book.names, result.book.names, result.names_lost)
+      and names_follow(:insert(position), book.names, result.book.names, result.name_effects)
       and result.book.strings == book.strings
-      and result.losses.is_empty()
+      and result.entries.is_empty()
   }
 
   if name.is_empty() { fail Refusal.empty_name }
@@ -43,10 +44,10 @@ pub fn delete_sheet(book: Workbook, position: Size) -> Outcome {
 
   claim result.book.sheets.size == book.sheets.size - 1 and result.book.strings == book.strings
   claim sheets_follow(:delete(position), book.sheets, result.book.sheets)
-  claim names_follow(:delete(position), book.names, result.book.names, result.names_lost)
+  claim names_follow(:delete(position), book.names, result.book.names, result.name_effects)
 
   // Every formula that lost something is listed, and no other is.
-  claim lists_exactly(:delete(position), book.sheets, result.names_lost, result.losses)
+  claim lists_exactly(:delete(position), book.sheets, result.name_effects, result.entries)
 
   renumbered(book, :delete(position))
 }
@@ -62,9 +63,9 @@ pub fn move_sheet(book: Workbook, from: Size, before: Size) -> Outcome {
   claim if succeeds {
     result.book.sheets.size == book.sheets.size
       and sheets_follow(change, book.sheets, result.book.sheets)
-      and names_follow(change, book.names, result.book.names, result.names_lost)
+      and names_follow(change, book.names, result.book.names, result.name_effects)
       and result.book.strings == book.strings
-      and result.losses.is_empty()
+      and result.entries.is_empty()
   }
 
   if before == from { fail BeforeItself {} }
@@ -91,6 +92,10 @@ fn SheetEdit.moved(self, sheet: Size) -> Size? {
 fn SheetEdit.follow(self, target: Reference) -> Reference? {
   sheet = target.sheet else return target
   Reference { ..target, sheet: try @moved(sheet) }
+}
+
+fn SheetEdit.effect_on(self, target: Reference) -> Effect? {
+  if @follow(target) is none { :lost } else { none }
 }
 
 // In any list of sheets, a renumbered reference finds the sheet that it found before. It's lost
@@ -125,22 +130,21 @@ fn SheetEdit.follow_token(self, token: Token) -> Token {
 // moves within its sheet, so the cells of a block still agree.
 fn renumbered(book: Workbook, change: SheetEdit) -> Outcome {
   claim result.book.strings == book.strings
-  claim names_follow(change, book.names, result.book.names, result.names_lost)
+  claim names_follow(change, book.names, result.book.names, result.name_effects)
   claim has_the_survivors(change, book.sheets, result.book.sheets)
-  claim lists_exactly(change, book.sheets, result.names_lost, result.losses)
+  claim lists_exactly(change, book.sheets, result.name_effects, result.entries)
 
   names = book.names.map(named => renumbered_name(named, change))
-  names_lost =
-    book.names.map(named => named.target is some(target) and change.follow(target) is none)
-  var sheets = List<Sheet>(), losses = List<Loss>()
+  name_effects = book.names.map(named => change.effect_on(try named.target))
+  var sheets = List<Sheet>(), entries = List<Entry>()
   for old_position, sheet in book.sheets {
     invariant has_the_survivors(change, book.sheets[..old_position], sheets)
 
     position = change.moved(old_position) else continue
-    sheets.push(renumbered_sheet(sheet, change, position, names_lost, edit losses))
+    sheets.push(renumbered_sheet(sheet, change, position, name_effects, edit entries))
   }
 
-  Outcome { book: Workbook { strings: book.strings, names, sheets }, names_lost, losses }
+  Outcome { book: Workbook { strings: book.strings, names, sheets }, name_effects, entries }
 }
 
 // `now` has the sheets that survive, in order, and doesn't yet have any new one.
@@ -162,19 +166,19 @@ fn renumbered_sheet(
   sheet: Sheet,
   change: SheetEdit,
   position: Size,
-  names_lost: [Bool],
-  edit losses: List<Loss>,
+  name_effects: [Effect?],
+  edit entries: List<Entry>,
 ) -> Sheet {
   claim sheet_follows(change, sheet, result)
-  claim (old losses).is_prefix_of(losses)
-  claim every block in sheet.blocks { is_listed(change, position, names_lost, block, losses) }
-  claim every at in (old losses).size..losses.size {
-    losses[at].sheet == position
-      and any block in sheet.blocks { is_true_of(change, names_lost, block, losses[at]) }
+  claim (old entries).is_prefix_of(entries)
+  claim every block in sheet.blocks { is_listed(change, position, name_effects, block, entries) }
+  claim every at in (old entries).size..entries.size {
+    entries[at].sheet == position
+      and any block in sheet.blocks { is_true_of(change, name_effects, block, entries[at]) }
   }
 
   blocks =
-    sheet.blocks.map(block => renumbered_block(block, change, position, names_lost, edit losses))
+    sheet.blocks.map(block => renumbered_block(block, change, position, name_effects, edit entries))
   Sheet { name: sheet.name, blocks }
 }
 
@@ -182,22 +186,31 @@ fn renumbered_block(
   block: Block,
   change: SheetEdit,
   sheet: Size,
-  names_lost: [Bool],
-  edit losses: List<Loss>,
+  name_effects: [Effect?],
+  edit entries: List<Entry>,
 ) -> Block {
   claim block_follows(change, block, result)
-  claim (old losses).is_prefix_of(losses)
-  claim is_listed(change, sheet, names_lost, block, losses)
-  claim every at in (old losses).size..losses.size {
-    losses[at].sheet == sheet and is_true_of(change, names_lost, block, losses[at])
+  claim (old entries).is_prefix_of(entries)
+  claim is_listed(change, sheet, name_effects, block, entries)
+  claim every at in (old entries).size..entries.size {
+    entries[at].sheet == sheet and is_true_of(change, name_effects, block, entries[at])
   }
 
   before = block.content.tokens()
   tokens = before.map(token => change.follow_token(token))
-  lost = before.filter(token => token is :reference(target) and change.follow(target) is none)
-    + restructure.lost_names_in(before, names_lost)
-  if not lost.is_empty() {
-    losses.push(Loss { sheet, area: block.area, tokens, old_host: block.area.top_left(), lost })
+  affected = effects.affected_in(before, token => {
+    :reference(target) = token else return none
+    change.effect_on(target)
+  }) + effects.affected_names(before, name_effects)
+
+  if not affected.is_empty() {
+    entries.push(Entry {
+      sheet,
+      area: block.area,
+      tokens,
+      old_host: block.area.top_left(),
+      affected,
+    })
   }
 
   Block { area: block.area, content: block.content.with_tokens(tokens) }

@@ -18,7 +18,7 @@ test "a sheet can be inserted anywhere, and no formula changes" {
   outcome = insert_sheet(text_reader.read(linked), position, "New")
   expect outcome.book.sheets[position].name == "New"
   expect printed(outcome.book).replace("\nsheet New", "") == linked
-  expect outcome.losses.is_empty() and not outcome.names_lost.has(true)
+  expect outcome.entries.is_empty() and outcome.name_effects == [none, none]
 }
 
 // Returns the named areas, and then each sheet, as they're printed.
@@ -41,7 +41,7 @@ test "a sheet can be moved anywhere but before itself, and everything prints as 
 
   outcome = move_sheet(book, from, before)
   expect sections(outcome.book) == expected
-  expect outcome.losses.is_empty() and not outcome.names_lost.has(true)
+  expect outcome.entries.is_empty() and outcome.name_effects == [none, none]
 }
 
 test "references to a deleted sheet become errors, and the rest keep their sheets" {
@@ -68,7 +68,7 @@ test "references to a deleted sheet become errors, and the rest keep their sheet
 test "a named area that was already lost isn't listed again, and nor is a formula that uses it" {
   book = text_reader.read("name Old = #REF!\nsheet S\nA1 =Old+#REF!\nsheet T")
   outcome = if each(true, false) { delete_sheet(book, 1) } else { insert_sheet(book, 0, "New") }
-  expect outcome.names_lost == [false] and outcome.losses.is_empty()
+  expect outcome.name_effects == [none] and outcome.entries.is_empty()
 }
 
 expect printed(delete_sheet(text_reader.read("name N = S!A1\nsheet S"), 0).book) == "name N = #REF!"

@@ -58,41 +58,48 @@ spec fn sheets_follow(change: SheetEdit, was: [Sheet], now: [Sheet]) -> Bool {
 }
 
 // A named area is listed just when this edit makes it #REF!.
-spec fn name_follows(change: SheetEdit, was: NamedArea, now: NamedArea, is_in_list: Bool) -> Bool {
+spec fn name_follows(change: SheetEdit, was: NamedArea, now: NamedArea, effect: Effect?) -> Bool {
   if now.name != was.name { return false }
-  target = was.target else return now.target is none and not is_in_list
-  if is_to_deleted_sheet(change, target) { return now.target is none and is_in_list }
-  now.target is some(written) and reference_follows(change, target, written) and not is_in_list
+  target = was.target else return now.target is none and effect is none
+  if is_to_deleted_sheet(change, target) { return now.target is none and effect == :lost }
+  now.target is some(written) and reference_follows(change, target, written) and effect is none
 }
 
 spec fn names_follow(
   change: SheetEdit,
   was: [NamedArea],
   now: [NamedArea],
-  names_lost: [Bool],
+  name_effects: [Effect?],
 ) -> Bool {
   now.size == was.size
-    and names_lost.size == was.size
-    and every at in 0..was.size { name_follows(change, was[at], now[at], names_lost[at]) }
+    and name_effects.size == was.size
+    and every at in 0..was.size { name_follows(change, was[at], now[at], name_effects[at]) }
 }
 
-spec fn is_lost(change: SheetEdit, names_lost: [Bool], token: Token) -> Bool {
-  (token is :reference(target) and is_to_deleted_sheet(change, target))
-    or (token is :name(name) and names_lost.get(name) == true)
+spec fn effect_on(change: SheetEdit, name_effects: [Effect?], token: Token) -> Effect? {
+  match token {
+    :reference(target) if is_to_deleted_sheet(change, target) => :lost
+    :name(name) if name < name_effects.size => name_effects[name]
+    else => none
+  }
 }
 
 // The entry is for this block, and has its new formula, all that it lost and nothing else.
-spec fn is_true_of(change: SheetEdit, names_lost: [Bool], block: Block, loss: Loss) -> Bool {
+spec fn is_true_of(change: SheetEdit, name_effects: [Effect?], block: Block, entry: Entry) -> Bool {
   opaque
 
   tokens = workbook.tokens_of(block.content)
-  loss.area == block.area
-    and loss.old_host == block.area.top_left()
-    and tokens_follow(change, tokens, loss.tokens)
-    and not loss.lost.is_empty()
-    and (every token in loss.lost { tokens.has(token) and is_lost(change, names_lost, token) })
+  entry.area == block.area
+    and entry.old_host == block.area.top_left()
+    and tokens_follow(change, tokens, entry.tokens)
+    and not entry.affected.is_empty()
+    and (every item in entry.affected {
+      tokens.has(item.token) and effect_on(change, name_effects, item.token) == item.effect
+    })
     and every token in tokens {
-      if is_lost(change, names_lost, token) { loss.lost.has(token) }
+      if effect_on(change, name_effects, token) is some(effect) {
+        entry.affected.has(Affected { token, effect })
+      }
     }
 }
 
@@ -100,13 +107,15 @@ spec fn is_true_of(change: SheetEdit, names_lost: [Bool], block: Block, loss: Lo
 spec fn is_listed(
   change: SheetEdit,
   sheet: Int,
-  names_lost: [Bool],
+  name_effects: [Effect?],
   block: Block,
-  losses: [Loss],
+  entries: [Entry],
 ) -> Bool {
-  if any token in workbook.tokens_of(block.content) { is_lost(change, names_lost, token) } {
-    any loss in losses {
-      loss.sheet == sheet and is_true_of(change, names_lost, block, loss)
+  if any token in workbook.tokens_of(block.content) {
+    effect_on(change, name_effects, token) is not none
+  } {
+    any entry in entries {
+      entry.sheet == sheet and is_true_of(change, name_effects, block, entry)
     }
   }
 }
@@ -114,19 +123,19 @@ spec fn is_listed(
 spec fn lists_exactly(
   change: SheetEdit,
   sheets: [Sheet],
-  names_lost: [Bool],
-  losses: [Loss],
+  name_effects: [Effect?],
+  entries: [Entry],
 ) -> Bool {
   (every at, sheet in sheets {
     if destination(change, at) is some(to) {
-      every block in sheet.blocks { is_listed(change, to, names_lost, block, losses) }
+      every block in sheet.blocks { is_listed(change, to, name_effects, block, entries) }
     }
   })
-    and every loss in losses {
+    and every entry in entries {
       any at in 0..sheets.size {
         destination(change, at) is some(to)
-          and to == loss.sheet
-          and any block in sheets[at].blocks { is_true_of(change, names_lost, block, loss) }
+          and to == entry.sheet
+          and any block in sheets[at].blocks { is_true_of(change, name_effects, block, entry) }
       }
     }
 }

@@ -1,4 +1,5 @@
 // Where lines and ranges go when rows or columns are inserted or deleted.
+import ./effects { Effect }
 import ./grid { Axis, Interval, Line }
 
 pub type Action = insert | delete
@@ -62,6 +63,15 @@ pub fn Shift.moved_end(self, end: Line, other_end: Line) -> Line? {
   if other_end < gone.first { return @moved(gone.first - 1) }
   if other_end > gone.last { return @moved(gone.last + 1) }
   none
+}
+
+// A range has lost cells if any of its lines are deleted, or all of them are pushed off the sheet.
+pub fn Shift.effect_on(self, range: Interval) -> Effect? {
+  match @action {
+    :delete if range.overlaps(@gone()) => :lost
+    :insert if @gone().includes(range) => :lost
+    :delete | :insert => none
+  }
 }
 
 // Returns how many of the lines after this one are treated just as it is: they're all gone, or they

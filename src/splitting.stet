@@ -1,12 +1,13 @@
 // Works out what an edit makes of a block, whose cells may no longer agree on one formula.
-import ./edit_rules { are_its_losses, destination, token_follows, tokens_follow }
+import ./edit_rules { are_its_effects, destination, token_follows, tokens_follow }
+import ./effects { Affected, Effect }
 import ./following { Host, LineEdit }
 import ./formula { Token }
 import ./grid { Axis, Interval, Line }
 
-// Lines of a block that are still together after the edit, and still agree. `lost` has the
-// references that lost cells.
-pub data Stretch { was: Interval, now: Interval, tokens: List<Token>, lost: List<Token> }
+// Lines of a block that are still together after the edit, and still agree. `affected` has
+// references, and no names.
+pub data Stretch { was: Interval, now: Interval, tokens: List<Token>, affected: List<Affected> }
 
 // Returns the stretches that survive, in order. The block is on `lines` of `sheet`, along the
 // edit's axis. Neighboring stretches may turn out to be equal.
@@ -14,7 +15,7 @@ pub fn stretches(change: LineEdit, sheet: Size, lines: Interval, tokens: [Token]
   require lines.last <= change.shift.axis.size
   require tokens.all(token => fits(token, change.shift.axis, lines))
 
-  // Every line of a stretch has gone to the right place, with the formula and the losses that it
+  // Every line of a stretch has gone to the right place, with the formula and the effects that it
   // would have had alone.
   claim every stretch in result { is_right(change, sheet, lines, tokens, stretch) }
 
@@ -40,7 +41,7 @@ pub fn stretches(change: LineEdit, sheet: Size, lines: Interval, tokens: [Token]
         was: Interval { first: next, last: next + more },
         now: Interval { first: new_line, last: new_line + more },
         tokens: followed(change, tokens, host),
-        lost: lost_references(change, tokens, host),
+        affected: affected_references(change, tokens, host),
       })
 
       next += more + 1
@@ -70,7 +71,7 @@ pub spec fn cover(change: LineEdit, sheet: Size, lines: Interval, found: [Stretc
   }
 }
 
-// A stretch's losses leave out named areas, so it's checked as if none of those lost anything.
+// A stretch leaves out named areas, so it's checked as if none of those was affected.
 pub spec fn is_right(
   change: LineEdit,
   sheet: Size,
@@ -85,7 +86,7 @@ pub spec fn is_right(
       destination(change, sheet, line) is some(new_line)
         and new_line - stretch.now.first == line - stretch.was.first
         and tokens_follow(change, Host { sheet, line }, tokens, stretch.tokens)
-        and are_its_losses(change, Host { sheet, line }, [], tokens, stretch.lost)
+        and are_its_effects(change, Host { sheet, line }, [], tokens, stretch.affected)
     }
 }
 
@@ -123,14 +124,15 @@ fn follow_token(change: LineEdit, token: Token, host: Host) -> Token {
   :reference(change.follow(target, host) else return formula.lost_reference)
 }
 
-fn lost_references(change: LineEdit, tokens: [Token], host: Host) -> List<Token> {
+fn affected_references(change: LineEdit, tokens: [Token], host: Host) -> List<Affected> {
   require can_follow(change, tokens, host)
 
-  claim are_its_losses(change, host, [], tokens, result)
+  claim are_its_effects(change, host, [], tokens, result)
 
-  tokens.filter(token => loses(change, token, host))
+  effects.affected_in(tokens, token => effect_on_reference(change, token, host))
 }
 
-fn loses(change: LineEdit, token: Token, host: Host) -> Bool {
-  token is :reference(target) and change.takes_from(target, host)
+fn effect_on_reference(change: LineEdit, token: Token, host: Host) -> Effect? {
+  :reference(target) = token else return none
+  change.effect_on(target, host)
 }
