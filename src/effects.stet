@@ -2,8 +2,10 @@
 // listed.
 import ./formula { Token }
 
+// A line of the list gives them in this order.
 pub table Effect | phrase: Str {
   lost           | "lost cells of"
+  gained         | "gained cells in"
 }
 
 // The token is a reference or a name, as it was before the edit.

@@ -1,4 +1,5 @@
-// Rewrites a reference so that it follows its cells when rows or columns are inserted or deleted.
+// Rewrites a reference so that it follows its cells when rows or columns are inserted, deleted
+// or moved.
 import ./effects { Effect }
 import ./grid { Axis, Interval, Line }
 import ./reference { Coordinate, Reference, Span }
@@ -45,7 +46,8 @@ pub fn LineEdit.effect_on(self, target: Reference, host: Host) -> Effect? {
 
   if not @reaches(target, host) { return none }
 
-  // A whole column has all that it had after rows are inserted, and a whole row after columns are.
+  // A whole column has all that it had after rows are inserted or moved, and a whole row after
+  // columns are.
   span = target.along(@shift.axis) else return if @shift.action is :delete { :lost } else { none }
   @shift.effect_on(Interval.between(span.first.target(host.line), span.last.target(host.line)))
 }
@@ -75,7 +77,7 @@ fn LineEdit.end_agreeing_after(self, end: Coordinate, other: Coordinate, host: H
 
   // An end that draws in stops at one line for every host, so each needs a different offset.
   line = end.target(host.line)
-  if @shift.gone().has(line) and not @shift.gone().has(other.target(host.line)) { return 0 }
+  if @shift.draws_in(line, other.target(host.line)) { return 0 }
   @shift.alike_after(line)
 }
 

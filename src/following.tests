@@ -11,7 +11,11 @@ fn followed(action: Action, address: Str, home: Size = 0, sheet: Size? = none) -
 
   after = change.follow(target, host) else return "gone"
   text = after.address(Area.cell(change.moved(home, 9) else panic("row 9 survives"), 1))
-  if change.effect_on(target, host) == :lost { "{text}, smaller" } else { text }
+  match change.effect_on(target, host) {
+    some(:lost) => "{text}, smaller"
+    some(:gained) => "{text}, larger"
+    none => text
+  }
 }
 
 expect followed(:insert, "B2") == "B2"
@@ -29,6 +33,24 @@ expect followed(:delete, each("B3", "B$4", "A3:C4", "3:4")) == "gone"
 expect followed(:delete, "B1:B3") == "B1:B2, smaller"
 expect followed(:delete, "B$8:B4") == "B$6:B3, smaller"
 expect followed(:delete, "B:B") == "B:B, smaller"
+
+// Lines that are still together are covered, in whatever order.
+expect followed(:move(8), "$B$3") == "$B$6"
+expect followed(:move(8), "B3:B4") == "B6:B7"
+expect followed(:move(8), "B5:B7") == "B3:B5"
+expect followed(:move(8), "B$3:B7") == "B$3:B7"
+expect followed(:move(1), "B4:B$1") == "B4:B$1"
+expect followed(:move(5), "B4:B6") == "B4:B6"
+expect followed(:move(8), "B:B") == "B:B"
+
+// A torn range keeps the lines that weren't asked to move.
+expect followed(:move(8), "B$3:B6") == "B$3:B4, smaller"
+expect followed(:move(8), "B7:B$4") == "B5:B$3, smaller"
+expect followed(:move(8), "B2:B3") == "B2, smaller"
+expect followed(:move(8), "B7:B8") == "B5:B8, larger"
+expect followed(:move(8), "B4:B8") == "B3:B8, larger"
+expect followed(:move(2), "1:3") == "1:4, larger"
+expect followed(:move(2), "2:3") == "4:4, smaller"
 
 // The host moves and its target doesn't, or the other way around.
 expect followed(:delete, "B4", sheet: 1) == "B4"

@@ -29,7 +29,7 @@ test "a loss is traced through a named area" {
     == ["name Rate lost cells of S!$A$2, now #REF!", "S!B1 lost cells of Rate, now =Rate"]
 }
 
-test "an earlier loss, a deleted formula and a move aren't listed" {
+test "an earlier loss, a deleted formula and a shifted reference aren't listed" {
   expect listed("name Old = #REF!; A1 =#REF!+Old; B2 =A2; B3 =A3", :delete, "2").is_empty()
   expect listed("A1 =SUM(B:B,B1:B9)", :insert, "2").is_empty()
 }
@@ -61,6 +61,20 @@ test "neighbors that lost the same reference are listed apart if their formulas 
 test "separate blocks are listed apart, even if they agree" {
   expect listed("B1:C1 =$A$4; B2 =$A$4", :delete, "4")
     == ["S!B1:C1 lost cells of $A$4, now =#REF!", "S!B2 lost cells of $A$4, now =#REF!"]
+}
+
+test "a move lists gains after losses, and each torn name once" {
+  book = "name Travel = S!B2:B4; name Office = S!B6:B8; A1 =Office+SUM(B6:B8)+Travel+Office+B4"
+  expect listed(book, :move(8), "4") == [
+    "name Travel lost cells of S!$B$2:$B$4, now S!$B$2:$B$3",
+    "name Office gained cells in S!$B$6:$B$8, now S!$B$5:$B$8",
+    "S!A1 lost cells of Travel, gained cells in B6:B8 and Office, now =Office+SUM(B5:B8)+Travel+Office+B7",
+  ]
+}
+
+test "parts of a block that are listed alike share a line, even in a new order" {
+  expect listed("B1:B9 =SUM($A$2:$A$4)", :move(1), "4:5")
+    == ["S!B1:B9 (moved from B4) lost cells of $A$2:$A$4, now =SUM($A$4:$A$5)"]
 }
 
 expect listed("sheet 'Q1 plan'; A1 =S!A2", :delete, "2")

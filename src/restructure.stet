@@ -1,4 +1,4 @@
-// Inserts and deletes rows and columns, and keeps track of what each formula lost.
+// Inserts, deletes and moves rows and columns, and keeps track of what each formula lost or gained.
 part restructure_lemmas
 
 import ./edit_rules {
@@ -53,7 +53,7 @@ pub fn edit_lines(book: Workbook, change: LineEdit) -> Outcome {
     names_follow(change, book.names, result.book.names, result.name_effects)
   }
 
-  // Every formula that lost something is listed, and no other is.
+  // Every formula that lost or gained something is listed, and no other is.
   claim if succeeds {
     lists_exactly(change, book.sheets, result.name_effects, result.entries)
   }
@@ -61,7 +61,7 @@ pub fn edit_lines(book: Workbook, change: LineEdit) -> Outcome {
   shift = change.shift
   if shift.action is :insert {
     for block in book.sheets[change.sheet].blocks {
-      if block.area.along(shift.axis).overlaps(shift.gone()) { fail NoRoom { block: block.area } }
+      if block.area.along(shift.axis).overlaps(shift.taken()) { fail NoRoom { block: block.area } }
     }
   }
 
@@ -135,7 +135,7 @@ fn effect_on_name(change: LineEdit, named: NamedArea) -> Effect? {
   change.effect_on(try named.target, name_host(change))
 }
 
-// Adds what becomes of a block. It's split only where its cells disagree, or new lines part them.
+// Adds what becomes of a block. It's split only where its cells disagree, or the edit parts them.
 fn add_pieces(
   edit blocks: List<Block>,
   change: LineEdit,

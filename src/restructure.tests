@@ -52,6 +52,27 @@ test "a block that fills the sheet isn't visited cell by cell" {
     == "A2:XFD9 =A1; A10:XFD10 =#REF!; A11:XFD1048575 =A10"
 }
 
+test "the parts of a moved block are one again if they touch and agree, even in a new order" {
+  expect edited("B1:B9 =A1", :move(10), :rows, "1:3") == "B1:B9 =A1"
+  expect edited("B2:B9 5", :move(1), :rows, "8:9") == "B1:B2 5; B4:B9 5"
+  expect edited("B2:B9 =B1+1", :move(8), :rows, "4")
+    == "B2:B3 =B1+1; B4 =B7+1; B5:B6 =B4+1; B7 =B3+1; B8 =B6+1; B9 =B8+1"
+  expect edited("A1:B1 5; C1 5", :move(1), :columns, "C") == "A1 5; B1:C1 5"
+}
+
+test "a move takes a few steps over a block that fills the sheet, unless it has to split it" {
+  (formula, first, last, before) = each(
+    ("=A1", 500_000, 1_048_576, 1),
+    ("=SUM($A$1:$A1)", 2, 1_000_000, 1_000_001),  // Nothing moves, so no end draws in.
+    ("=SUM($A$1:$A1)", 1_000_000, 1_000_000, 2),
+    ("=SUM(A1:A2)", 10, 500_000, 1_000_000),
+  )
+  block = text_reader.read("sheet S\nB1:XFD1048575 {formula}").sheets[0].blocks[0]
+  shift = Shift { action: :move(before), axis: :rows, lines: Interval { first, last } }
+  change = LineEdit { sheet: 0, shift }
+  expect splitting.stretches(change, 0, block.area.rows, block.content.tokens()).size < 20
+}
+
 test "an insertion can't push a cell off the sheet" {
   expect edited("A1048575 1", :insert, :rows, "1") == "A1048576 1"
   expect edited("A1048575 1", :insert, :rows, "1:2") fails NoRoom { .. }

@@ -23,4 +23,12 @@ test "runs of lines that are treated alike end at the edit" {
   expect shift.alike_after(6) == max_rows - 6
 }
 
-expect rows(each(Action.all), 1, max_rows).moved_end(1, max_rows) is none
+test "moved lines land in order above the line that's given, and those between close up" {
+  lines = List.filled_by(7, at => at + 1)
+  expect lines.filter_map(line => rows(:move(7), 2, 3).moved(line)) == [1, 5, 6, 2, 3, 4, 7]
+  expect lines.filter_map(line => rows(:move(2), 5, 6).moved(line)) == [1, 4, 5, 6, 2, 3, 7]
+  expect lines.filter_map(line => rows(:move(4), 2, 3).moved(line)) == lines
+  expect rows(:move(1), max_rows, max_rows).moved(max_rows - 1) == max_rows
+}
+
+expect rows(each(Action.insert, Action.delete), 1, max_rows).moved_end(1, max_rows) is none

@@ -9,8 +9,8 @@ import ./grid { Axis, Interval, Line }
 // references, and no names.
 pub data Stretch { was: Interval, now: Interval, tokens: List<Token>, affected: List<Affected> }
 
-// Returns the stretches that survive, in order. The block is on `lines` of `sheet`, along the
-// edit's axis. Neighboring stretches may turn out to be equal.
+// Returns the stretches that survive, in their new order. The block is on `lines` of `sheet`, along
+// the edit's axis. Neighboring stretches may turn out to be equal.
 pub fn stretches(change: LineEdit, sheet: Size, lines: Interval, tokens: [Token]) -> List<Stretch> {
   require lines.last <= change.shift.axis.size
   require tokens.all(token => fits(token, change.shift.axis, lines))
@@ -50,6 +50,7 @@ pub fn stretches(change: LineEdit, sheet: Size, lines: Interval, tokens: [Token]
     }
   }
 
+  if change.shift.action is :move(_) { found.sort_by_int(stretch => stretch.now.first) }
   found
 }
 
