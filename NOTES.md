@@ -33,7 +33,7 @@ None.
 - Lines inserted strictly inside a range widen it. Those at its first line or after its last don't.
 - New lines are empty, even in the middle of a block, which they part in two.
 - The parts of one block are joined again if they touch and agree, even in a new order. Separate
-  blocks never are.
+  blocks never are, so a block that a move split stays split when it's moved back.
 - An insertion that would push a stored cell off the sheet is refused.
 - A range or a named area that an insertion pushes partly off the sheet ends at the sheet's edge, and
   has lost nothing. One that's pushed off whole becomes `#REF!`. A formula with both kinds is listed

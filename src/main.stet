@@ -5,7 +5,7 @@ import system
 import ./file_reader
 import ./file_writer
 import ./following { LineEdit }
-import ./grid { Axis }
+import ./grid { Axis, Interval }
 import ./report
 import ./restructure { NoRoom, Outcome }
 import ./sheet_edits { BeforeItself }
@@ -24,11 +24,18 @@ type Command =
   // make empty ones at B or B:D
   | insert_columns(book: cli.File, sheet: Text, columns: Text, Output)
   | delete_columns(book: cli.File, sheet: Text, columns: Text, Output)  // delete B or B:D
-  | insert_sheet(book: cli.File, name: Text, SheetOptions)              // add an empty sheet
-  | delete_sheet(book: cli.File, sheet: Text, Output)                   // delete a sheet
-  | move_sheet(book: cli.File, sheet: Text, SheetOptions)               // reorder the sheets
+  | move_rows(book: cli.File, sheet: Text, rows: Text, MoveOptions)  // move rows, such as 3 or 3:5
+  | move_columns(book: cli.File, sheet: Text, columns: Text, MoveOptions)  // move B or B:D
+  | insert_sheet(book: cli.File, name: Text, SheetOptions)  // add an empty sheet
+  | delete_sheet(book: cli.File, sheet: Text, Output)  // delete a sheet
+  | move_sheet(book: cli.File, sheet: Text, SheetOptions)  // reorder the sheets
 
 data Output {
+  out: cli.File?,  // where to write the new workbook (required)
+}
+
+data MoveOptions {
+  before: Text?,   // the row or column that's to come after them, by its place now (required)
   out: cli.File?,  // where to write the new workbook (required)
 }
 
@@ -43,6 +50,7 @@ data PrintOptions {
 
 Command is cli.Cli
 Output is cli.Cli { out as "-o --out FILE" }
+MoveOptions is cli.Cli { before as "--before PLACE", out as "-o --out FILE" }
 SheetOptions is cli.Cli { before as "--before SHEET", out as "-o --out FILE" }
 
 table Stage    | exit_code: u8 {
@@ -93,6 +101,7 @@ fn Command.input(self) -> cli.File {
     :build(file, _) | :print(file, _) => file
     :insert_rows(file, _, _, _) | :delete_rows(file, _, _, _) => file
     :insert_columns(file, _, _, _) | :delete_columns(file, _, _, _) => file
+    :move_rows(file, _, _, _) | :move_columns(file, _, _, _) => file
     :insert_sheet(file, _, _) | :delete_sheet(file, _, _) | :move_sheet(file, _, _) => file
   }
 }
@@ -131,6 +140,9 @@ fn run(command: Command) {
       edit_lines(file, sheet, parse_shift(:insert, :columns, columns), required(output.out))
     :delete_columns(file, sheet, columns, output) =>
       edit_lines(file, sheet, parse_shift(:delete, :columns, columns), required(output.out))
+    :move_rows(file, sheet, rows, options) => move_lines(file, sheet, :rows, rows, options)
+    :move_columns(file, sheet, columns, options) =>
+      move_lines(file, sheet, :columns, columns, options)
     :insert_sheet(file, name, options) =>
       edit_file(file, required(options.out), book => insert_sheet(book, name, options.before))
     :delete_sheet(file, sheet, output) => edit_file(
@@ -149,13 +161,34 @@ fn required(out: cli.File?) -> Path {
 }
 
 fn parse_shift(action: Action, axis: Axis, text: Str) -> Shift {
-  lines = axis.parse_interval(text) else {
-    message =
-      "expected a {axis.noun} or a range of them, within {axis.label(1)}:{axis.label(axis.size)}"
+  Shift { action, axis, lines: parse_lines(axis, text) }
+}
+
+fn parse_lines(axis: Axis, text: Str) -> Interval {
+  axis.parse_interval(text) else {
+    message = "expected a {axis.noun} or a range of them, within {all_lines(axis)}"
+    fail Failure { stage: :cannot_start, message }
+  }
+}
+
+fn all_lines(axis: Axis) -> Text { "{axis.label(1)}:{axis.label(axis.size)}" }
+
+// Like --out, --before is checked here and not by cli.
+fn move_lines(file: cli.File, sheet: Str, axis: Axis, text: Str, options: MoveOptions) {
+  lines = parse_lines(axis, text)
+  label = options.before
+    else fail Failure { stage: :cannot_start, message: "--before is needed (see --help)" }
+  before = axis.parse_label(label) else {
+    message = "--before has to be one {axis.noun}, within {all_lines(axis)}"
     fail Failure { stage: :cannot_start, message }
   }
 
-  Shift { action, axis, lines }
+  out = required(options.out)
+  if lines.has(before) {
+    fail Failure { stage: :refused, message: "--before is a {axis.noun} that's being moved" }
+  }
+
+  edit_lines(file, sheet, Shift { action: :move(before), axis, lines }, out)
 }
 
 fn edit_lines(file: cli.File, sheet: Str, shift: Shift, out: Path) {

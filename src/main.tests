@@ -55,6 +55,7 @@ test "every command that writes a workbook needs --out" with scenarios {
     "insert-rows orders.rbk Orders 1",
     "insert-sheet orders.rbk New",
     "delete-sheet orders.rbk Setup",
+    "move-rows orders.rbk Orders 2 --before 2",
     "move-sheet orders.rbk Setup --before Setup",
   )
   with_orders(() => {
@@ -76,6 +77,7 @@ test "no edit writes over its input" with scenarios {
     "delete-columns orders.rbk Orders B",
     "insert-sheet orders.rbk New",
     "delete-sheet orders.rbk Setup",
+    "move-columns orders.rbk Orders B --before A",
     "move-sheet orders.rbk Orders",
   )
   with_orders(() => {
@@ -184,7 +186,12 @@ test "a sheet is moved before another, or last, and moving it back gives the sam
 }
 
 test "a move to where things already are writes the same workbook" with scenarios {
-  command = each("move-sheet orders.rbk Setup", "move-sheet orders.rbk Orders --before Setup")
+  command = each(
+    "move-rows orders.rbk Orders 1:3 --before 4",
+    "move-columns orders.rbk Orders B --before C",
+    "move-sheet orders.rbk Setup",
+    "move-sheet orders.rbk Orders --before Setup",
+  )
   with_orders(() => {
     expect run_command("{command} -o new") == CommandResult {}
     expect read_file_bytes("new") == read_file_bytes("orders.rbk")
@@ -252,5 +259,161 @@ test "a range that's pushed partly off the sheet isn't listed, but one that's pa
     expect run_command("insert-columns edge S B -o columns") == CommandResult {}
     expect run_command("delete-columns columns S XFD -o fewer")
       == CommandResult { stdout: "S!D5 lost cells of F1:XFD1, now =SUM(F1:XFC1)\n" }
+  })
+}
+
+const budget = """
+  name Travel = Costs!D2:D4
+  name Office = Costs!D6:D8
+  sheet Costs
+  A2 "rail"
+  A3 "taxi"
+  A4 "hotel"
+  A6 "paper"
+  A7 "toner"
+  A8 "rent"
+  B2:C4 2
+  B6:C8 3
+  D2:D4 =B2*C2
+  D5 =SUM(D2:D4)
+  D6:D8 =B6*C6
+  D9 =SUM(D$6:D8)
+  sheet Summary
+  A1 =SUM(Travel)/SUM(Office)
+  A2 =SUM(Costs!D:D)
+  A3 =SUM(Costs!B2:C8)
+  B2:B4 =Costs!A2
+
+  """
+
+// Runs a test's commands on a machine that has the workbook budget.rbk.
+fn with_budget(scene: fn()) {
+  scenarios.run(main, autostart: false, files: [("budget.txt", budget)], () => {
+    expect run_command("build budget.txt -o budget.rbk") == CommandResult {}
+    scene()
+  })
+}
+
+test "moving the first item of a list to its end keeps its total whole" with scenarios {
+  with_budget(() => {
+    expect run_command("move-rows budget.rbk Costs 2 --before 5 -o sorted.rbk") == CommandResult {}
+    expect run_command("print sorted.rbk") == CommandResult {
+      stdout: """
+        name Travel = Costs!$D$2:$D$4
+        name Office = Costs!$D$6:$D$8
+        sheet Costs
+        A2 "taxi"
+        B2:C4 2
+        D2:D4 =B2*C2
+        A3 "hotel"
+        A4 "rail"
+        D5 =SUM(D2:D4)
+        A6 "paper"
+        B6:C8 3
+        D6:D8 =B6*C6
+        A7 "toner"
+        A8 "rent"
+        D9 =SUM(D$6:D8)
+        sheet Summary
+        A1 =SUM(Travel)/SUM(Office)
+        A2 =SUM(Costs!D:D)
+        B2 =Costs!A4
+        A3 =SUM(Costs!B2:C8)
+        B3:B4 =Costs!A2
+
+        """,
+    }
+
+    expect run_command("move-rows sorted.rbk Costs 4 --before 2 -o back") == CommandResult {}
+    expect run_command("print back --cells").stdout.lines().sorted()
+      == run_command("print budget.rbk --cells").stdout.lines().sorted()
+  })
+}
+
+test "rows, columns and a sheet are moved in turn, and what's torn is listed" with scenarios {
+  with_budget(() => {
+    expect run_command("move-rows budget.rbk Costs 4 --before 8 -o rows.rbk") == CommandResult {
+      stdout: """
+        name Travel lost cells of Costs!$D$2:$D$4, now Costs!$D$2:$D$3
+        name Office gained cells in Costs!$D$6:$D$8, now Costs!$D$5:$D$8
+        Costs!D4 (moved from D5) lost cells of D2:D4, now =SUM(D2:D3)
+        Costs!D9 gained cells in D$6:D8, now =SUM(D$5:D8)
+        Summary!A1 lost cells of Travel, gained cells in Office, now =SUM(Travel)/SUM(Office)
+
+        """,
+    }
+
+    expect run_command("move-columns rows.rbk Costs C:D --before A -o columns.rbk")
+      == CommandResult { stdout: "Summary!A3 lost cells of Costs!B2:C8, now =SUM(Costs!D2:D8)\n" }
+
+    expect run_command("move-sheet columns.rbk Summary --before Costs -o sheets.rbk")
+      == CommandResult {}
+    expect run_command("print sheets.rbk") == CommandResult {
+      stdout: """
+        name Travel = Costs!$B$2:$B$3
+        name Office = Costs!$B$5:$B$8
+        sheet Summary
+        A1 =SUM(Travel)/SUM(Office)
+        A2 =SUM(Costs!B:B)
+        B2:B3 =Costs!C2
+        A3 =SUM(Costs!D2:D8)
+        B4 =Costs!C7
+        sheet Costs
+        A2:A3 2
+        B2:B3 =D2*A2
+        C2 "rail"
+        D2:D3 2
+        C3 "taxi"
+        B4 =SUM(B2:B3)
+        A5:A6 3
+        B5:B6 =D5*A5
+        C5 "paper"
+        D5:D6 3
+        C6 "toner"
+        A7 2
+        B7 =D7*A7
+        C7 "hotel"
+        D7 2
+        A8 3
+        B8 =D8*A8
+        C8 "rent"
+        D8 3
+        B9 =SUM(B$5:B8)
+
+        """,
+    }
+  })
+}
+
+test "lines aren't moved before one of themselves, or on an unknown sheet" with scenarios {
+  with_budget(() => {
+    for before in 2..=4 {
+      expect run_command("move-rows budget.rbk Costs 2:4 --before {before} -o never.rbk")
+        == failure(1, "--before is a row that's being moved")
+    }
+
+    expect run_command("move-columns budget.rbk Costs C:B --before b -o never.rbk")
+      == failure(1, "--before is a column that's being moved")
+    expect run_command("move-rows budget.rbk Sales 2 --before 9 -o never.rbk")
+      == failure(1, "there's no sheet named Sales")
+    expect read_file_bytes("never.rbk") is none
+  })
+}
+
+test "a move needs --before to be one row or column of the sheet" with scenarios {
+  with_budget(() => {
+    expect run_command("move-rows budget.rbk Costs 2 -o new")
+      == failure(2, "--before is needed (see --help)")
+    for before in ["0", "1048577", "9:9", "8:9", "F", "A9", "$9", "-1", "''"] {
+      expect run_command("move-rows budget.rbk Costs 2 --before {before} -o new")
+        == failure(2, "--before has to be one row, within 1:1048576")
+    }
+
+    for before in ["XFE", "F:F", "6", "F1", "''"] {
+      expect run_command("move-columns budget.rbk Costs B --before {before} -o new")
+        == failure(2, "--before has to be one column, within A:XFD")
+    }
+
+    expect read_file_bytes("new") is none
   })
 }

@@ -47,6 +47,8 @@ for name in Größe "$(printf 'o\314\210')" कीमत 📈 "$(printf '\357\27
   has_sheets "$name" S
   "$PROGRAM" move-sheet named S --before "$name" -o new
   has_sheets S "$name"
+  "$PROGRAM" move-rows named "$name" 2 --before 1 -o new
+  "$PROGRAM" move-columns named "$name" B --before A -o new
   for action in insert delete; do
     "$PROGRAM" "$action-rows" named "$name" 1 -o new
     "$PROGRAM" "$action-columns" named "$name" A -o new
@@ -62,6 +64,8 @@ for bytes in '\366' 'a\200' 'a\303' '\300\257' '\355\240\200' '\364\220\200\200'
   refused delete-sheet named "$name"
   refused insert-sheet named "$name"
   refused insert-sheet named T --before "$name"
+  refused move-rows named "$name" 2 --before 1
+  refused move-columns named "$name" B --before A
   refused move-sheet named "$name"
   refused move-sheet book S --before "$name"
   for action in insert delete; do

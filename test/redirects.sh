@@ -52,6 +52,15 @@ insert-columns $input S A -o /dev/stdout
 delete-columns $input S A -o /dev/stderr
 insert-sheet --before S $input New -o new
 delete-sheet $input S -o new
+move-rows $input S 5 --before 1 -o new
+move-rows $input S 5 --before 5 -o new
+move-rows $input S 5 --before 1:2 -o new
+move-rows $input S 5 --before -1 -o new
+move-rows $input S 5 --before '' -o new
+move-rows $input S 5 -o new
+move-columns $input S A --before C -o new
+move-columns $input S A --before C
+move-columns $input S A -o new
 move-sheet $input S -o new
 move-sheet $input S --before S -o new
 delete-sheet $input S -o book
