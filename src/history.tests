@@ -5,6 +5,7 @@
 //
 // It stays near the top left of the sheets. model.tests covers their far edges.
 import random { Rng }
+import ./effects { Effect }
 import ./file_reader
 import ./file_writer
 import ./following { LineEdit }
@@ -42,6 +43,7 @@ data Model {
 
 type Edit =
   | lines(is_insert: Bool, sheet: Size, axis: Size, at: Size, count: Size)
+  | move_lines(sheet: Size, axis: Size, at: Size, count: Size, before: Size)
   | insert_sheet(Size)
   | delete_sheet(Size)
   | move_sheet(from: Size, before: Size)
@@ -181,7 +183,7 @@ fn random_start(edit rng: Rng) -> (Model, Text) {
 }
 
 fn random_edit(edit rng: Rng, sheets: Size) -> Edit {
-  kind = rng.below(9)
+  kind = rng.below(13)
   if kind == 0 or sheets == 0 { return :insert_sheet(rng.below(sheets + 1)) }
   if kind == 1 { return :delete_sheet(rng.below(sheets)) }
   if kind == 8 {
@@ -189,7 +191,10 @@ fn random_edit(edit rng: Rng, sheets: Size) -> Edit {
     return :move_sheet(from, (from + 1 + rng.below(sheets)) % (sheets + 1))
   }
 
-  :lines(kind < 5, rng.below(sheets), rng.below(2), rng.below(8), 1 + rng.below(3))
+  (sheet, axis, at, count) = (rng.below(sheets), rng.below(2), rng.below(8), 1 + rng.below(3))
+  if kind < 8 { return :lines(kind < 5, sheet, axis, at, count) }
+  place = rng.below(9)
+  :move_lines(sheet, axis, at, count, if place < at { place } else { place + count })
 }
 
 // Puts `count` ids, from `at` on, just before the one that's now at `before`.
@@ -206,6 +211,8 @@ fn Model.change_ids(edit self, change: Edit) {
     :insert_sheet(position) => @add_sheet(position)
     :delete_sheet(position) => _ = @order.remove(position)
     :move_sheet(from, before) => move_ids(edit @order, from, 1, before)
+    :move_lines(sheet, axis, at, count, before) =>
+      move_ids(edit @lines[@order[sheet]][axis], at, count, before)
     :lines(is_insert, sheet, axis, at, count) => for _ in 0..count {
       @next_id += 1
       edit lines = @lines[@order[sheet]][axis]
@@ -214,36 +221,58 @@ fn Model.change_ids(edit self, change: Edit) {
   }
 }
 
-// Returns what's left of an operand in a later model, and whether it lost any cells.
-fn Model.left_of(self, operand: Operand, after: Model) -> (Operand, Bool) {
-  if operand is :name(name) { return (operand, @left_of(@targets[name], after).1) }
-  :range(range) = operand else return (operand, false)
-  if not after.order.has(range.sheet) { return (:lost, true) }
+// Returns the ids from one to the other, in that direction.
+fn ids_between(ids: [Int], one: Int, other: Int) -> List<Int> {
+  [some(from), some(to)] = [ids.find(one), ids.find(other)] else panic("its ends exist")
+  if from <= to { copy ids[from..=to] } else { ids[to..=from].reversed() }
+}
 
-  var left = range, has_lost = false
+// Returns what's left of an operand in the model after a change, and whether it lost or gained
+// cells. That's found by comparing the ids that it covers, and not by the rules for a move.
+fn Model.left_of(self, operand: Operand, change: Edit, after: Model) -> (Operand, Effect?) {
+  if operand is :name(name) { return (operand, @left_of(@targets[name], change, after).1) }
+  :range(range) = operand else return (operand, none)
+  if not after.order.has(range.sheet) { return (:lost, :lost) }
+
+  var left = range, effect: Effect? = none
   for axis in 0..2 {
     (was, now) = (@lines[range.sheet][axis], after.lines[range.sheet][axis])
     [one, other] = range.ends[axis] else {
-      if now.size < was.size { has_lost = true }
+      if now.size < was.size { effect = :lost }
       continue
     }
 
-    [some(from), some(to)] = [was.find(one.id), was.find(other.id)] else panic("its ends exist")
-    covered = if from <= to { copy was[from..=to] } else { was[to..=from].reversed() }
-    kept = covered.filter(id => now.has(id))
-    if kept.is_empty() { return (:lost, true) }
-    if kept.size < covered.size { has_lost = true }
+    covered = ids_between(was, one.id, other.id)
+    var kept = now.filter(id => covered.has(id))
+    if kept.is_empty() { return (:lost, :lost) }
+    if change is :move_lines(_, _, at, count, _)
+        and ids_between(now, kept[0], kept[kept.size - 1]) != kept {
+      kept.retain(id => not was[at..at + count].has(id))
+    }
+
+    if was.find(one.id) != was.find_where(id => covered.has(id)) { kept.reverse() }
     left.ends[axis] = [End { ..one, id: kept[0] }, End { ..other, id: kept[kept.size - 1] }]
+
+    covered_now = ids_between(now, kept[0], kept[kept.size - 1])
+    has_lost = covered.any(id => not covered_now.has(id))
+    has_gained = covered_now.any(id => was.has(id) and not covered.has(id))
+    expect not (has_lost and has_gained)
+    if has_lost { effect = :lost } else if has_gained { effect = :gained }
   }
 
-  (:range(left), has_lost)
+  (:range(left), effect)
 }
 
-// What the report says of a cell if its line begins there, and which of its operands lost cells.
-data Listed { rest_of_line: Text, lost: List<Bool>, shared_form: List<Operand> }
+// What the report says of a cell if its line begins there, and what happened to each operand.
+data Listed { rest_of_line: Text, effects: List<Effect?>, shared_form: List<Operand> }
 
-// `cells` has each cell that lost something, by its sheet and its new address.
+// `cells` has each cell that lost or gained something, by its sheet and its new address.
 data Losses { names: List<Text> = [], cells: Map<Text, Listed> = Map() }
+
+table wording(effect: Effect) -> Str {
+  :lost   => "lost cells of"
+  :gained => "gained cells in"
+}
 
 fn Model.apply(edit self, change: Edit) -> Losses {
   before = copy self
@@ -251,11 +280,11 @@ fn Model.apply(edit self, change: Edit) -> Losses {
 
   var losses = Losses {}
   for name, target in before.targets {
-    (left, has_lost) = before.left_of(target, self)
+    (left, fate) = before.left_of(target, change, self)
     @targets[name] = left
-    if has_lost {
+    if fate is some(effect) {
       losses.names.push(
-        "name {names[name]} lost cells of {before.spell(target)}, now {@spell(left)}"
+        "name {names[name]} {wording(effect)} {before.spell(target)}, now {@spell(left)}"
       )
     }
   }
@@ -264,22 +293,29 @@ fn Model.apply(edit self, change: Edit) -> Losses {
   for was in before.cells {
     if not @order.has(was.sheet) { continue }
     if [0, 1].any(axis => not @lines[was.sheet][axis].has(was.ids[axis])) { continue }
-    fates = was.operands.map(operand => before.left_of(operand, self))
+    fates = was.operands.map(operand => before.left_of(operand, change, self))
     now = Cell { ..was, operands: fates.map(fate => fate.0) }
     @cells.push(now)
 
-    // References come before names, and nothing is said twice.
-    var lost = List<Text>()
-    for operand in was.operands.sorted_by(each => each is :name(_)) {
-      if before.left_of(operand, self).1 { _ = lost.push_unique(before.spell(operand)) }
+    // Losses come before gains, references come before names, and nothing is said twice.
+    var clauses = List<Text>()
+    for effect in [Effect.lost, Effect.gained] {
+      var spelled = List<Text>()
+      for operand in was.operands.sorted_by(each => each is :name(_)) {
+        if before.left_of(operand, change, self).1 == effect {
+          _ = spelled.push_unique(before.spell(operand))
+        }
+      }
+
+      if not spelled.is_empty() { clauses.push("{wording(effect)} {spelled.join(" and ")}") }
     }
 
-    if lost.is_empty() { continue }
+    if clauses.is_empty() { continue }
     (from, to) = (before.address(was), @address(now))
     origin = if from == to { "" } else { "(moved from {from}) " }
     losses.cells["Tab_{now.sheet}!{to}"] = Listed {
-      rest_of_line: "{origin}lost cells of {lost.join(" and ")}, now {@content(now)}",
-      lost: fates.map(fate => fate.1),
+      rest_of_line: "{origin}{clauses.join(", ")}, now {@content(now)}",
+      effects: fates.map(fate => fate.1),
       shared_form: @shared_form(now),
     }
   }
@@ -293,6 +329,11 @@ fn edited(book: Workbook, change: Edit, new_sheet: Int) -> Outcome {
     :insert_sheet(position) => sheet_edits.insert_sheet(book, position, "Tab_{new_sheet}")
     :delete_sheet(position) => sheet_edits.delete_sheet(book, position)
     :move_sheet(from, before) => sheet_edits.move_sheet(book, from, before)
+    :move_lines(sheet, axis, at, count, before) => {
+      lines = Interval { first: at + 1, last: at + count }
+      shift = Shift { action: :move(before + 1), axis: Axis.all[axis], lines }
+      restructure.edit_lines(book, LineEdit { sheet, shift })
+    }
     :lines(is_insert, sheet, axis, at, count) => {
       lines = Interval { first: at + 1, last: at + count }
       action: shift.Action = if is_insert { :insert } else { :delete }
@@ -318,7 +359,8 @@ fn check_cells(book: Workbook, model: Model) {
   }
 }
 
-// Each cell that lost something has to be on just one line, with cells that agree with it.
+// Each cell that lost or gained something has to be on just one line, with cells that agree with
+// it.
 fn check_report(before: Workbook, outcome: Outcome, expected: Losses) {
   var lines = List<Text>(), unlisted = copy expected.cells
   report.print(before, outcome, line => lines.push(line))
@@ -328,14 +370,14 @@ fn check_report(before: Workbook, outcome: Outcome, expected: Losses) {
     (place, some(rest_of_line)) = line.cut(' ') else panic("it has a place")
     (sheet, some(address)) = place.cut('!') else panic("it has a sheet")
     area = grid.parse_area(address) else panic("it has an area")
-    first = expected.cells.get("{sheet}!{area.top_left()}") else panic("{place} lost nothing")
+    first = expected.cells.get("{sheet}!{area.top_left()}") else panic("{place} wasn't affected")
     expect rest_of_line == first.rest_of_line
 
     for row in area.rows.first..=area.rows.last {
       for column in area.columns.first..=area.columns.last {
         listed = unlisted.swap_remove("{sheet}!{grid.Area.cell(row, column)}")
-          else panic("{place} has a cell that lost nothing, or is listed twice")
-        expect listed.lost == first.lost and listed.shared_form == first.shared_form
+          else panic("{place} has a cell that wasn't affected, or is listed twice")
+        expect listed.effects == first.effects and listed.shared_form == first.shared_form
       }
     }
   }
@@ -359,6 +401,6 @@ fn check_series(edit rng: Rng) {
 }
 
 test "one edit after another gives the model's cells and report" {
-  var rng = random.new(each(0..20))
+  var rng = random.new(each(0..32))
   for _ in 0..50 { check_series(edit rng) }
 }

@@ -2,15 +2,16 @@
 // finds where a line went by really inserting into and removing from a list. Pairs are (row,
 // column).
 import random { Rng }
-import ./effects
+import ./effects { Effect }
 import ./file_reader
 import ./file_writer
 import ./following { LineEdit }
 import ./grid { Axis, Interval }
 import ./helpers { printed }
-import ./restructure { NoRoom }
+import ./restructure { NoRoom, Outcome }
 import ./shift { Shift }
 import ./text_reader
+import ./workbook { Workbook }
 
 // Everything happens within this many lines, at the top left of the sheets or at the bottom right.
 const window = 12
@@ -23,10 +24,12 @@ data Range { sheet: Int?, ends: [List<End>; 2] }
 
 data Shared { sheet: Int, corner: [Int; 2], size: [Int; 2], ranges: List<Range>, uses_name: Bool }
 
+type Kind = insert | delete | move(before: Int)
+
 // The edit is always of sheet S.
 data Trial {
   at_edge: Bool,
-  is_insert: Bool,
+  kind: Kind,
   axis: Int,
   first: Int,
   count: Int,
@@ -78,7 +81,7 @@ fn random_trial(edit rng: Rng) -> Trial {
   count = 1 + rng.below(4)
   Trial {
     at_edge: rng.below(2) == 0,
-    is_insert: rng.below(2) == 0,
+    kind: if rng.below(2) == 0 { :insert } else { :delete },
     axis: rng.below(2),
     first: 1 + rng.below(window - count + 1),
     count,
@@ -86,6 +89,14 @@ fn random_trial(edit rng: Rng) -> Trial {
     blocks,
   }
 }
+
+fn random_move(edit rng: Rng) -> Trial {
+  trial = random_trial(edit rng)
+  places = List.filled_by(window, at => at + 1).filter(line => not trial.is_chosen(line))
+  Trial { ..trial, kind: :move(places[rng.below(places.size)]) }
+}
+
+fn Trial.is_chosen(self, line: Int) -> Bool { @first <= line < @first + @count }
 
 fn Shared.cells(self) -> List<[Int; 2]> {
   var cells = List<[Int; 2]>()
@@ -159,8 +170,15 @@ fn Trial.new_line(self, sheet: Int, line: Int) -> Int? {
   if sheet != 0 { return line }
 
   var lines = List.filled_by(window, at => at + 1)
-  for _ in 0..@count {
-    if @is_insert { lines.insert(@first - 1, 0) } else { _ = lines.remove(@first - 1) }
+  for chosen in @first..@first + @count {
+    match @kind {
+      :insert => lines.insert(@first - 1, 0)
+      :delete => _ = lines.remove(@first - 1)
+      :move(before) => {
+        lines.retain(other => other != chosen)
+        lines.insert(lines.find(before) else panic("it isn't moved"), chosen)
+      }
+    }
   }
 
   if @at_edge { lines.truncate(window) }
@@ -168,24 +186,33 @@ fn Trial.new_line(self, sheet: Int, line: Int) -> Int? {
 }
 
 // Returns the smallest range that has all the cells that survive, and whether that's a loss. It
-// isn't if an insertion pushed off only some.
-fn Trial.new_range(self, range: Range, home: Int) -> (Range?, Bool) {
+// isn't if an insertion pushed off only some. If a move parts them, the moved ones don't count.
+fn Trial.new_range(self, range: Range, home: Int) -> (Range?, Effect?) {
   sheet = range.sheet else home
-  [one, other] = range.ends[@axis] else return (range, sheet == 0 and not @is_insert)
+  [one, other] = range.ends[@axis]
+    else return (range, if sheet == 0 and @kind is :delete { :lost } else { none })
 
   lines = List.filled_by((one.line - other.line).abs() + 1, at => min(one.line, other.line) + at)
-  var kept = lines.filter_map(line => @new_line(sheet, line))
-  if kept.is_empty() { return (none, true) }
+  var kept = lines.filter_map(line => @new_line(sheet, line)).sorted()
+  if kept.is_empty() { return (none, :lost) }
+
+  var effect: Effect? = if kept.size < lines.size and @kind is :delete { :lost } else { none }
+  if @kind is :move(_) and kept[kept.size - 1] - kept[0] + 1 > kept.size {
+    kept = lines.filter(line => not @is_chosen(line)).filter_map(line => @new_line(sheet, line))
+    landing = @new_line(sheet, @first) else panic("a move loses no line")
+    effect = if kept[0] < landing < kept[kept.size - 1] { :gained } else { :lost }
+  }
+
   if one.line > other.line { kept.reverse() }
 
   var after = range
   after.ends[@axis] = [End { ..one, line: kept[0] }, End { ..other, line: kept[kept.size - 1] }]
-  (after, kept.size < lines.size and not @is_insert)
+  (after, effect)
 }
 
 data Expected {
   cells: Set<Text> = Set(),
-  losers: Set<Text> = Set(),
+  listed: List<Text> = [],  // This has a cell once for each kind of effect on it.
   blocks: Int = 0,
   has_room: Bool = true,
 }
@@ -197,7 +224,7 @@ fn Trial.expected(self) -> Expected {
     for old_cell in block.cells() {
       var cell = copy old_cell
       cell[@axis] = @new_line(block.sheet, old_cell[@axis]) else {
-        if @is_insert { expected.has_room = false }
+        if @kind is :insert { expected.has_room = false }
         continue
       }
 
@@ -205,8 +232,11 @@ fn Trial.expected(self) -> Expected {
         block.ranges.map(range => @new_range(range.copied(block.corner, old_cell), block.sheet))
       place = "{sheet_names[block.sheet]}!{@spell_cell(cell)}"
       _ = expected.cells.add("{place} {@formula(block, results.map(result => result.0))}")
-      if results.any(result => result.1) or (block.uses_name and @new_range(@named, 0).1) {
-        _ = expected.losers.add(place)
+      for effect in Effect.all {
+        if results.any(result => result.1 == effect)
+            or (block.uses_name and @new_range(@named, 0).1 == effect) {
+          expected.listed.push("{place} {effect.name}")
+        }
       }
 
       formulas[cell] =
@@ -224,33 +254,25 @@ fn Trial.expected(self) -> Expected {
   expected
 }
 
-fn check(trial: Trial) {
-  expected = trial.expected()
-  first = trial.on_sheet(trial.axis, trial.first)
+fn Trial.edited(self, book: Workbook) -> Outcome {
+  first = @on_sheet(@axis, @first)
   shift = Shift {
-    action: if trial.is_insert { :insert } else { :delete },
-    axis: Axis.all[trial.axis],
-    lines: Interval { first, last: first + trial.count - 1 },
+    action: match @kind {
+      :insert => :insert
+      :delete => :delete
+      :move(before) => :move(@on_sheet(@axis, before))
+    },
+    axis: Axis.all[@axis],
+    lines: Interval { first, last: first + @count - 1 },
   }
 
-  outcome = restructure.edit_lines(text_reader.read(trial.text()), LineEdit {
-    sheet: 0,
-    shift,
-  }) catch NoRoom(_) {
-    expect not expected.has_room
-    return
-  }
+  restructure.edit_lines(book, LineEdit { sheet: 0, shift })
+}
 
-  expect expected.has_room
-
-  book = file_reader.decode(file_writer.encode(outcome.book))
-  lines = printed(book, :cells).lines().map(line => Text(line))
-  (named, is_name_lost) = trial.new_range(trial.named, 0)
-  expect lines[0] == "name Area = {trial.spell(named)}"
-  expect outcome.name_effects == [if is_name_lost { some(effects.Effect.lost) } else { none }]
-
-  var cells = List<Text>(), losers = List<Text>(), sheet = ""
-  for line in lines[1..] {
+// Returns each cell with its sheet, sorted.
+fn cells_of(book: Workbook) -> List<Text> {
+  var cells = List<Text>(), sheet = ""
+  for line in printed(book, :cells).lines()[book.names.size..] {
     if line.strip_prefix("sheet ") is some(name) {
       sheet = name
     } else {
@@ -258,20 +280,65 @@ fn check(trial: Trial) {
     }
   }
 
+  cells.sorted()
+}
+
+fn check(trial: Trial) {
+  expected = trial.expected()
+  outcome = trial.edited(text_reader.read(trial.text())) catch NoRoom(_) {
+    expect not expected.has_room
+    return
+  }
+
+  expect expected.has_room
+
+  book = file_reader.decode(file_writer.encode(outcome.book))
+  (named, name_effect) = trial.new_range(trial.named, 0)
+  expect printed(book).lines()[0] == "name Area = {trial.spell(named)}"
+  expect outcome.name_effects == [name_effect]
+
+  var listed = List<Text>()
   for entry in outcome.entries {
     for row in entry.area.rows.first..=entry.area.rows.last {
       for column in entry.area.columns.first..=entry.area.columns.last {
-        losers.push("{sheet_names[entry.sheet]}!{grid.Area.cell(row, column)}")
+        for effect in Effect.all.filter(kind => entry.affected.any(item => item.effect == kind)) {
+          listed.push("{sheet_names[entry.sheet]}!{grid.Area.cell(row, column)} {effect.name}")
+        }
       }
     }
   }
 
-  expect cells.sorted() == expected.cells.keys().sorted()
-  expect losers.sorted() == expected.losers.keys().sorted()
+  expect cells_of(book) == expected.cells.keys().sorted()
+  expect listed.sorted() == expected.listed.sorted()
   expect book.sheets.sum(each => each.blocks.size) == expected.blocks
 }
 
 test "an edit gives the model's cells, losses and number of pieces" {
   var rng = random.new(each(0..20))
   for _ in 0..250 { check(random_trial(edit rng)) }
+}
+
+test "a move gives the model's cells, list and number of pieces" {
+  var rng = random.new(each(0..20))
+  for _ in 0..250 { check(random_move(edit rng)) }
+}
+
+test "if a move lists nothing, moving back gives every cell and named area what it had" {
+  var rng = random.new(each(0..20)), undone = 0
+  for _ in 0..250 {
+    trial = random_move(edit rng)
+    book = text_reader.read(trial.text())
+    moved = trial.edited(book)
+    if not moved.entries.is_empty() or moved.name_effects != [none] { continue }
+
+    // The window's last line may be the sheet's, which has nothing after it to go before.
+    next = trial.new_line(0, trial.first + trial.count) else continue
+    first = trial.new_line(0, trial.first) else panic("a move loses no line")
+    back = Trial { ..trial, first, kind: :move(next) }.edited(moved.book)
+    expect cells_of(back.book) == cells_of(book) and back.book.names == book.names
+    expect back.entries.is_empty() and back.name_effects == [none]
+    if cells_of(moved.book) != cells_of(book) { undone += 1 }
+  }
+
+  expect undone >= 10  // Enough of the trials that list nothing did change something.
 }
