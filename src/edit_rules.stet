@@ -181,6 +181,31 @@ pub proof fn an_insertion_lists_just_the_broken_tokens(
   }
 }
 
+// If a move doesn't list a cell, moving back gives it the content that it had.
+pub proof fn moving_back_restores_a_cell(
+  change: LineEdit,
+  back: LineEdit,
+  host: Host,
+  new_host: Host,
+  was: Content,
+  moved: Content,
+  now: Content,
+) {
+  require following.undoes(back, change), new_host.sheet == host.sheet
+  require destination(change, host.sheet, host.line) == new_host.line
+  require content_follows(change, host, was, moved), content_follows(back, new_host, moved, now)
+  require every token in tokens_of(was) { effect_on(change, host, [], token) is none }
+
+  claim destination(back, host.sheet, new_host.line) == host.line
+  claim now == was
+
+  prove every at in 0..tokens_of(was).size { tokens_of(now)[at] == tokens_of(was)[at] } by {
+    if tokens_of(was)[at] is :reference(target) {
+      following.moving_back_restores_a_reference(change, back, target, host)
+    }
+  }
+}
+
 // `affected` has each token of a cell's formula that's affected, with its effect, and nothing else.
 pub spec fn are_its_effects(
   change: LineEdit,

@@ -1,5 +1,7 @@
 // Rewrites a reference so that it follows its cells when rows or columns are inserted, deleted
 // or moved.
+part move_rules
+
 import ./effects { Effect }
 import ./grid { Axis, Interval, Line }
 import ./reference { Coordinate, Reference, Span }
@@ -107,8 +109,10 @@ spec fn covers(target: Reference, axis: Axis, host: Line, line: Int) -> Bool {
 
 // Take any line that survives. If the reference covered it, the reference is still there and covers
 // its new place. If not, it doesn't. So a single cell is followed, and a range keeps what it had.
+// The one exception is a range that a move tears, which move_rules.stet covers.
 pub proof fn covers_the_same_cells(change: LineEdit, target: Reference, host: Host, line: Line) {
   require change.applies_to(target, host), line <= change.shift.axis.size
+  require change.shift.action is :insert | :delete or change.effect_on(target, host) is none
 
   spec axis = change.shift.axis
   claim if change.moved(target.sheet else host.sheet, line) is some(new_line)
@@ -137,6 +141,14 @@ pub proof fn ends_on_its_own_cells(change: LineEdit, target: Reference, host: Ho
       }
     }
   }
+
+  // A move that reorders a range may have brought another of its lines to each end.
+  if change.shift.action is :move(_) and target.along(axis) is some(span) {
+    prove change.shift.moved(origin(change.shift, ends(span, host.line).0))
+      == ends(span, host.line).0
+    prove change.shift.moved(origin(change.shift, ends(span, host.line).1))
+      == ends(span, host.line).1
+  }
 }
 
 // A reference that has ends along the edit's axis counts as a loss just when a line of it is
@@ -147,6 +159,7 @@ pub proof fn loses_what_is_gone(change: LineEdit, target: Reference, host: Host)
   spec axis = change.shift.axis
   spec sheet = target.sheet else host.sheet
   spec effect = change.effect_on(target, host)
+  claim if effect == :gained { change.shift.action is :move(_) }
   claim if change.shift.action is :delete {
     (effect == :lost) == any line: Line {
       line <= axis.size
@@ -187,6 +200,23 @@ pub proof fn keeps_its_form(change: LineEdit, target: Reference, host: Host, axi
           == (now.first is :fixed(_))
         and (was.last is :fixed(_)) == (now.last is :fixed(_))
       (was, now) => was == now
+    }
+  }
+}
+
+// The end that was written first is still first, whether it's the top or the bottom one.
+pub proof fn keeps_its_direction(change: LineEdit, target: Reference, host: Host) {
+  require change.applies_to(target, host)
+
+  spec axis = change.shift.axis
+  claim if target.along(axis) is some(was)
+      and change.follow(target, host) is some(after)
+      and after.along(axis) is some(now)
+      and change.moved(host.sheet, host.line) is some(new_host) {
+    if meant(was.first, host.line) <= meant(was.last, host.line) {
+      meant(now.first, new_host) <= meant(now.last, new_host)
+    } else {
+      meant(now.first, new_host) >= meant(now.last, new_host)
     }
   }
 }

@@ -171,7 +171,6 @@ fn add_pieces(
 
     area = block.area.replacing(axis, stretch.now)
     piece = Block { area, content: block.content.with_tokens(stretch.tokens) }
-    proof stretches_stay_in_order(change, sheet, block, old stretches, done)
     proof a_stretch_is_a_piece(change, sheet, block, (old stretches)[done], piece)
     if edit blocks[first_piece..].last() is some(last)
         and last.content == piece.content

@@ -59,27 +59,6 @@ spec fn ascend(blocks: [Block], first: Size, axis: Axis) -> Bool {
   }
 }
 
-proof fn stretches_stay_in_order(
-  change: LineEdit,
-  sheet: Size,
-  block: Block,
-  stretches: [Stretch],
-  at: Size,
-) {
-  require at < stretches.size, splitting.are_in_order(stretches)
-  require every stretch in stretches {
-    splitting.is_right(
-      change,
-      sheet,
-      along(block.area, change.shift.axis),
-      block.content.tokens(),
-      stretch,
-    )
-  }
-
-  claim if at + 1 < stretches.size { stretches[at].now.last < stretches[at + 1].now.first }
-}
-
 // `blocks` is `earlier` and then the pieces of `before[done]`.
 proof fn pieces_stay_apart(
   change: LineEdit,

@@ -25,10 +25,30 @@ pub fn stretches(change: LineEdit, sheet: Size, lines: Interval, tokens: [Token]
   claim are_in_order(result)
   claim never panics
 
+  var found = in_old_order(change, sheet, lines, tokens)
+  spec unsorted = found
+  proof stretches_land_apart(change, sheet, lines, tokens, unsorted)
+  if change.shift.action is :move(_) {
+    found.sort_by_int(stretch => stretch.now.first)
+    proof permutation_all_pairs(found, unsorted, (one, other) => not one.now.overlaps(other.now))
+  }
+
+  found
+}
+
+fn in_old_order(change: LineEdit, sheet: Size, lines: Interval, tokens: [Token]) -> List<Stretch> {
+  require lines.last <= change.shift.axis.size
+  require tokens.all(token => fits(token, change.shift.axis, lines))
+
+  claim every stretch in result { is_right(change, sheet, lines, tokens, stretch) }
+  claim cover(change, sheet, lines, result)
+  claim were_in_order(result)
+  claim never panics
+
   var found = List<Stretch>(), next: Int = lines.first
   while next <= lines.last {
     invariant lines.first <= next
-    invariant are_in_order(found) and every stretch in found { stretch.was.last < next }
+    invariant were_in_order(found) and every stretch in found { stretch.was.last < next }
     invariant every stretch in found { is_right(change, sheet, lines, tokens, stretch) }
     invariant every line in lines.first..min(next, lines.last + 1) {
       change.moved(sheet, line) is none or found.any(stretch => stretch.was.has(line))
@@ -44,13 +64,13 @@ pub fn stretches(change: LineEdit, sheet: Size, lines: Interval, tokens: [Token]
         affected: affected_references(change, tokens, host),
       })
 
+      proof agreeing_lines_make_a_stretch(change, host, lines, tokens, found[found.size - 1])
       next += more + 1
     } else {
       next += change.alike_after(host) + 1
     }
   }
 
-  if change.shift.action is :move(_) { found.sort_by_int(stretch => stretch.now.first) }
   found
 }
 
@@ -61,6 +81,12 @@ fn fits(token: Token, axis: Axis, lines: Interval) -> Bool {
 }
 
 pub spec fn are_in_order(found: [Stretch]) -> Bool {
+  every later in 0..found.size {
+    every earlier in 0..later { found[earlier].now.last < found[later].now.first }
+  }
+}
+
+spec fn were_in_order(found: [Stretch]) -> Bool {
   every later in 0..found.size {
     every earlier in 0..later { found[earlier].was.last < found[later].was.first }
   }
@@ -89,6 +115,69 @@ pub spec fn is_right(
         and tokens_follow(change, Host { sheet, line }, tokens, stretch.tokens)
         and are_its_effects(change, Host { sheet, line }, [], tokens, stretch.affected)
     }
+}
+
+// What's right for a stretch's first line is right for all those that agree with it.
+proof fn agreeing_lines_make_a_stretch(
+  change: LineEdit,
+  host: Host,
+  lines: Interval,
+  tokens: [Token],
+  stretch: Stretch,
+) {
+  spec more = stretch.was.last - host.line
+
+  require lines.last <= change.shift.axis.size, lines.includes(stretch.was)
+  require every token in tokens { fits(token, change.shift.axis, lines) }
+  require stretch.was.first == host.line, stretch.now.size() == stretch.was.size()
+  require destination(change, host.sheet, host.line) == stretch.now.first
+  require tokens_follow(change, host, tokens, stretch.tokens)
+  require are_its_effects(change, host, [], tokens, stretch.affected)
+  require more <= change.alike_after(host)
+  require every token in tokens {
+    if token is :reference(target) { more <= change.agreeing_after(target, host) }
+  }
+
+  claim is_right(change, host.sheet, lines, tokens, stretch)
+
+  prove every line in stretch.was.first..=stretch.was.last {
+    every token in tokens {
+      if token is :reference(target) {
+        change.applies_to(target, Host { ..host, line })
+          and change.follow(target, Host { ..host, line }) == change.follow(target, host)
+          and change.effect_on(target, Host { ..host, line }) == change.effect_on(target, host)
+      }
+    }
+  } by {
+    if token is :reference(target) {
+      following.a_stretch_agrees(change, target, host, Host { ..host, line })
+    }
+  }
+}
+
+// Only a move can change the stretches' order, and no edit puts one on top of another.
+proof fn stretches_land_apart(
+  change: LineEdit,
+  sheet: Size,
+  lines: Interval,
+  tokens: [Token],
+  found: [Stretch],
+) {
+  require were_in_order(found)
+  require every stretch in found { is_right(change, sheet, lines, tokens, stretch) }
+
+  claim if change.shift.action is :insert | :delete { are_in_order(found) }
+  claim every later in 0..found.size {
+    every earlier in 0..later { not found[earlier].now.overlaps(found[later].now) }
+  }
+
+  prove every stretch in found {
+    destination(change, sheet, stretch.was.first) == stretch.now.first
+      and destination(change, sheet, stretch.was.last) == stretch.now.last
+      and every new_line in stretch.now.first..=stretch.now.last {
+        destination(change, sheet, new_line - stretch.now.first + stretch.was.first) == new_line
+      }
+  }
 }
 
 fn can_follow(change: LineEdit, tokens: [Token], host: Host) -> Bool {
