@@ -69,6 +69,7 @@ pub fn edit_lines(book: Workbook, change: LineEdit) -> Outcome {
   name_effects = book.names.map(named => effect_on_name(change, named))
   var sheets = List<Sheet>(), entries = List<Entry>()
   for position, sheet in book.sheets {
+    // The sheets so far are edited, and listed, as the claims say.
     invariant sheets.size == position
     invariant every at, done in sheets {
       done.name == book.sheets[at].name

@@ -138,6 +138,7 @@ fn renumbered(book: Workbook, change: SheetEdit) -> Outcome {
   name_effects = book.names.map(named => change.effect_on(try named.target))
   var sheets = List<Sheet>(), entries = List<Entry>()
   for old_position, sheet in book.sheets {
+    // Each sheet so far has been added, unless it's the deleted one.
     invariant has_the_survivors(change, book.sheets[..old_position], sheets)
 
     position = change.moved(old_position) else continue

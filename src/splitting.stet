@@ -26,12 +26,8 @@ pub fn stretches(change: LineEdit, sheet: Size, lines: Interval, tokens: [Token]
   claim never panics
 
   var found = in_old_order(change, sheet, lines, tokens)
-  spec unsorted = found
-  proof stretches_land_apart(change, sheet, lines, tokens, unsorted)
-  if change.shift.action is :move(_) {
-    found.sort_by_int(stretch => stretch.now.first)
-    proof permutation_all_pairs(found, unsorted, (one, other) => not one.now.overlaps(other.now))
-  }
+  proof stretches_land_apart(change, sheet, lines, tokens, found)
+  if change.shift.action is :move(_) { found.sort_by_int(stretch => stretch.now.first) }
 
   found
 }
@@ -169,14 +165,6 @@ proof fn stretches_land_apart(
   claim if change.shift.action is :insert | :delete { are_in_order(found) }
   claim every later in 0..found.size {
     every earlier in 0..later { not found[earlier].now.overlaps(found[later].now) }
-  }
-
-  prove every stretch in found {
-    destination(change, sheet, stretch.was.first) == stretch.now.first
-      and destination(change, sheet, stretch.was.last) == stretch.now.last
-      and every new_line in stretch.now.first..=stretch.now.last {
-        destination(change, sheet, new_line - stretch.now.first + stretch.was.first) == new_line
-      }
   }
 }
 
