@@ -1,8 +1,8 @@
 # rebook
 
-Inserts and deletes rows, columns and sheets in a binary workbook, and rewrites the references in
-its stored formulas. It also builds workbooks from text and prints them. It never calculates a value.
-FORMAT.md describes the text and the binary file.
+Inserts, deletes and moves rows, columns and sheets in a binary workbook, and rewrites the references
+in its stored formulas. It also builds workbooks from text and prints them. It never calculates a
+value. FORMAT.md describes the text and the binary file.
 
 ## Running it
 `stet build` makes the program as tmp/main. With that on your path as `rebook`:
@@ -26,6 +26,31 @@ that an insertion pushes only partly off the sheet isn't listed.
 `INDIRECT("A5")` or `OFFSET(A1,4,0)` isn't followed, and nor is a lookup's column number, such as the
 3 in `VLOOKUP(A1,B:E,3)`. After an edit they may mean another cell, so check them yourself.
 
+A move keeps every cell, and references follow them. Here the first order goes to the end of its
+list, and then below the total:
+
+    $ rebook move-rows orders.rbk Orders 2 --before 5 -o sorted.rbk
+    $ rebook print sorted.rbk | grep =
+    name Rate = Setup!$B$1
+    C2:C4 =B2*(1+Rate)
+    D2 =D4+C2
+    D3 =D2+C3
+    D4 =D1+C4
+    C5 =SUM(C2:C4)
+    $ rebook move-rows orders.rbk Orders 2 --before 6 -o apart.rbk
+    Orders!C4 (moved from C5) lost cells of C2:C4, now =SUM(C2:C3)
+
+A range whose rows are still together, in any order, covers just those rows and isn't listed.
+Otherwise it's torn, and runs from the first to the last of its rows that you didn't move. It's then
+listed as having `gained cells in` it if the moved rows landed inside, or else as having lost them.
+
+**A move doesn't list these, so check them yourself:**
+- A lookup's table may be reordered. Its range has the same cells, but it may no longer be sorted, and
+  a column number may mean another column.
+- A running balance still follows its old cells. Above, D2 adds to D4, and not to the row over it.
+- Rows that are put just outside a range don't join it. To add one to a total, put it between two of
+  the total's rows.
+
 | Command | What it does |
 |-|-|
 | `print orders.rbk --cells` | Prints each cell of a block on its own line |
@@ -33,35 +58,48 @@ that an insertion pushes only partly off the sheet isn't listed.
 | `delete-rows orders.rbk Orders 3:5 -o new.rbk` | Deletes rows 3 to 5 |
 | `insert-columns orders.rbk Orders B -o new.rbk` | Makes column B new and empty |
 | `delete-columns orders.rbk Orders B:C -o new.rbk` | Deletes columns B and C |
+| `move-rows orders.rbk Orders 3:5 --before 9 -o new.rbk` | Puts rows 3 to 5 just above what is now row 9 |
+| `move-columns orders.rbk Orders B:C --before F -o new.rbk` | Puts columns B and C just left of what is now F |
 | `insert-sheet orders.rbk Notes --before Setup -o new.rbk` | Adds an empty sheet, at the end if there's no `--before` |
 | `delete-sheet orders.rbk Setup -o new.rbk` | Deletes a sheet |
+| `move-sheet orders.rbk Setup --before Orders -o new.rbk` | Moves a sheet, to the end if there's no `--before` |
 
-It exits with 0 if it did the job, even if formulas lost cells, with 1 if the input or the edit was
-refused, with 2 for a bad command line or a file that can't be read, and with 3 if output was lost.
-It also exits with 2 if its output or errors are sent to its input, as by `>> orders.rbk`. That isn't
-checked for `--help`, or for a command line that can't be parsed.
+It exits with 0 if it did the job, even if formulas lost or gained cells, with 1 if the input or the
+edit was refused, with 2 for a bad command line or a file that can't be read, and with 3 if output was
+lost. It also exits with 2 if its output or errors are sent to its input, as by `>> orders.rbk`. That
+isn't checked for `--help`, or for a command line that can't be parsed.
 
 ## What's proved
 These hold for every workbook in memory, whenever the edit or the printing finishes. That they never
 crash is only tested.
 
-**Row and column edits** (src/following.stet and src/edit_rules.stet)
+**Row and column edits** (src/following.stet, src/move_rules.stet and src/edit_rules.stet)
 - A reference keeps every cell that it covered and that survives, and takes in no other cell that
-  existed before. If all its cells are gone, it's written as `#REF!`. Its sheet, its other axis and
-  its `$` signs don't change. A named area changes as a fixed reference to its cells would.
+  existed before, unless a move tears it. If all its cells are gone, it's written as `#REF!`. Its
+  sheet, its other axis and its `$` signs don't change, and its ends don't cross. A named area
+  changes as a fixed reference to its cells would.
 - The new workbook has every cell that survives, in its new place, and no other. Each has its old
   constant, or the formula that it would have had on its own, however its block was split or joined.
   Blocks that didn't overlap still don't.
-- Every formula and named area that lost cells is in the list of losses, and no other is. A
-  formula's entry has just what it lost, and its new formula.
+- Every formula and named area that lost or gained cells is in the list, and no other is. A
+  formula's entry has just what it lost and gained, and its new formula.
 - A deletion's losses are what it took any cell from. An insertion's are just what it turned into
   `#REF!`. Both include the formulas that use such a name.
-- An edit is refused just when it would push a stored cell off the sheet.
+- A move loses no cell and makes no `#REF!`. It lists a reference just when that covers different
+  cells than it did, and never if its rows or columns are still together.
+- A torn range ends on rows or columns that weren't asked to move. It has lost just the moved ones
+  that it had, or gained just those that it lacked, and the list says which.
+- If a move doesn't list a cell or a reference, moving back gives it what it had. That's proved of
+  one at a time, and tested of whole workbooks.
+- An edit that gets past the command line is refused just when it would push a stored cell off the
+  sheet.
 
 **Sheet edits** (src/sheet_rules.stet)
 - Every other sheet keeps its name, its order and its cells. A reference or a named area keeps its
   cells and finds the same sheet, or is written as `#REF!` if that was deleted.
-- The list of losses is exact here too. An insertion loses nothing, and what was already `#REF!`
+- A moved sheet keeps those too, and goes where it was asked to. That's refused just when it's to go
+  before itself.
+- The list is exact here too. An insertion or a move lists nothing, and what was already `#REF!`
   isn't listed again.
 
 **Printing** (src/grammar.stet)
@@ -84,13 +122,14 @@ that blocks don't overlap, and that a named area is fixed and has a sheet.
 
 ## What's only tested
 - Turning a command line into an edit, which includes finding a sheet by its name, and refusing a
-  name that isn't UTF-8.
+  name that isn't UTF-8, or a `--before` that's missing, malformed or among the moved rows.
 - Refusing a range of columns that could be meant as names, such as `Jan:Dec`.
-- Turning the list of losses into text, and keeping that out of a workbook that's piped. Also that
-  no cell is listed twice, and that a block is split no more than it has to be.
+- Turning the list into text, and keeping that out of a workbook that's piped. Also that no cell is
+  listed twice, that a block is split no more than it has to be, and that a move to where things
+  already are writes the same file.
 - An edit together with reading, writing and printing its workbook. Two models check it cell by
-  cell: one on 5,000 single row and column edits, and one on 1,000 series of six edits of every
-  kind, where it checks the printed report too.
+  cell: one on 5,000 single insertions and deletions and 5,000 moves, and one on 1,600 series of six
+  edits of every kind, where it checks the printed report too.
 - Printed text builds the same workbook again: for nestings of any three operators, every pair of
   kinds of operand, every character in a string, awkward names, and generated formulas. A formula
   has no spare parentheses.
@@ -98,4 +137,4 @@ that blocks don't overlap, and that a named area is fixed and has a sheet.
   input, and saving through a crash or a failing disk.
 - Workbooks that fill a sheet. They're held in memory: editing three million separate cells took
   about 2 seconds and 1.8 GB. A block costs the same whatever its size, unless it has to be split.
-  Splitting a formula of ten ranges a million ways took 11 seconds and 5.6 GB.
+  Splitting a formula of ten ranges a million ways took 7 to 12 seconds and 3 GB.
