@@ -137,4 +137,5 @@ that blocks don't overlap, and that a named area is fixed and has a sheet.
   input, and saving through a crash or a failing disk.
 - Workbooks that fill a sheet. They're held in memory: editing three million separate cells took
   about 2 seconds and 1.8 GB. A block costs the same whatever its size, unless it has to be split.
-  Splitting a formula of ten ranges a million ways took 7 to 12 seconds and 3 GB.
+  Splitting a formula of ten ranges a million ways took 11 seconds and 5.6 GB. A move costs about
+  the same as a deletion.
