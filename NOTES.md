@@ -1,7 +1,10 @@
 # Notes
 
 ## Open questions about the spec
-None.
+- Should an area be able to take a name such as `Q1`, `FY2027` or `TRUE`? The ticket for renames says
+  "any one word", but a formula that printed `FY2027` would mean the cell, which breaks rule 5, and no
+  command would open the new file. So `rename-area` refuses, with 1, a word that's a cell, `TRUE` or
+  `FALSE` in any case, as `build` does. Allowing them would take a way to quote an area's name.
 
 ## Rules that must always hold
 1. A reference follows its cell. If the cell is deleted, it shows `#REF!`, and never another cell.
@@ -18,6 +21,8 @@ None.
 7. A damaged workbook is refused, and is never read as some other workbook.
 8. A move loses no cell and makes no `#REF!`.
 9. If a move lists nothing, moving back gives every cell and named area what it had.
+10. A rename changes only the one name. Every formula and named area refers to the cells that it did.
+11. Renaming back gives the workbook that I started with.
 
 ## Other rules
 - A sheet has 1,048,576 rows and the columns A to XFD.
@@ -60,6 +65,14 @@ None.
 - A sheet's name on the command line is stored, and found, just as given. Every command refuses one
   that isn't UTF-8, with 1. A name that was once stored with private-use characters for such bytes is
   found by those characters, as `print` shows them.
+- A sheet or an area is found in any case, keeps its place when it's renamed, and takes its new name
+  just as typed. Text in cells, strings in formulas and the names of functions stay as they are. No
+  block is split or joined, and nothing is listed.
+- A sheet's new name is any that `insert-sheet` would take, and an area's is any that `build` would.
+  A rename is refused, with 1, for any other name, if there's no such sheet or area, or if another of
+  the same kind has the name in any case. A sheet and an area may share a name.
+- A rename may change just the case of a name. One to exactly the same name writes the same workbook.
+  An area that's `#REF!` can be renamed.
 - The last sheet can be deleted, which leaves a workbook with none.
 - An existing output file is replaced, unless it's the input. The losses are listed after it's saved.
 - A command whose standard output or standard error is its input, by any path or link, exits with 2
