@@ -6,9 +6,10 @@ import ./file_reader
 import ./file_writer
 import ./following { LineEdit }
 import ./grid { Axis, Interval }
+import ./renames
 import ./report
 import ./restructure { NoRoom, Outcome }
-import ./sheet_edits { BeforeItself }
+import ./sheet_edits { BeforeItself, Refusal }
 import ./shift { Action, Shift }
 import ./text_printer
 import ./text_reader
@@ -29,6 +30,7 @@ type Command =
   | insert_sheet(book: cli.File, name: Text, SheetOptions)  // add an empty sheet
   | delete_sheet(book: cli.File, sheet: Text, Output)  // delete a sheet
   | move_sheet(book: cli.File, sheet: Text, SheetOptions)  // reorder the sheets
+  | rename_sheet(book: cli.File, sheet: Text, name: Text, Output)  // give a sheet a new name
 
 data Output {
   out: cli.File?,  // where to write the new workbook (required)
@@ -103,6 +105,7 @@ fn Command.input(self) -> cli.File {
     :insert_columns(file, _, _, _) | :delete_columns(file, _, _, _) => file
     :move_rows(file, _, _, _) | :move_columns(file, _, _, _) => file
     :insert_sheet(file, _, _) | :delete_sheet(file, _, _) | :move_sheet(file, _, _) => file
+    :rename_sheet(file, _, _, _) => file
   }
 }
 
@@ -152,6 +155,8 @@ fn run(command: Command) {
     )
     :move_sheet(file, sheet, options) =>
       edit_file(file, required(options.out), book => move_sheet(book, sheet, options.before))
+    :rename_sheet(file, sheet, name, output) =>
+      edit_file(file, required(output.out), book => rename_sheet(book, sheet, name))
   }
 }
 
@@ -205,14 +210,22 @@ fn edit_lines(file: cli.File, sheet: Str, shift: Shift, out: Path) {
 fn insert_sheet(book: Workbook, name: Str, before: Text?) -> Outcome {
   position = position_before(book, before)
   exact_name = as_given(name)
-  sheet_edits.insert_sheet(book, position, exact_name) catch e {
-    message: Text = match e {
-      :empty_name => "a sheet's name can't be empty"
-      :name_taken => "there's already a sheet named {words.sheet_label(name)}"
-    }
+  sheet_edits.insert_sheet(book, position, exact_name) catch e { fail bad_sheet_name(e, name) }
+}
 
-    fail Failure { stage: :refused, message }
+fn rename_sheet(book: Workbook, sheet: Str, name: Str) -> Outcome {
+  position = find_sheet(book, sheet)
+  exact_name = as_given(name)
+  renames.rename_sheet(book, position, exact_name) catch e { fail bad_sheet_name(e, name) }
+}
+
+fn bad_sheet_name(refusal: Refusal, name: Str) -> Failure {
+  message: Text = match refusal {
+    :empty_name => "a sheet's name can't be empty"
+    :name_taken => "there's already a sheet named {words.sheet_label(name)}"
   }
+
+  Failure { stage: :refused, message }
 }
 
 fn move_sheet(book: Workbook, name: Str, before: Text?) -> Outcome {

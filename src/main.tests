@@ -57,6 +57,7 @@ test "every command that writes a workbook needs --out" with scenarios {
     "delete-sheet orders.rbk Setup",
     "move-rows orders.rbk Orders 2 --before 2",
     "move-sheet orders.rbk Setup --before Setup",
+    "rename-sheet orders.rbk Setup Orders",
   )
   with_orders(() => {
     expect run_command(command) == failure(2, "--out is needed (see --help)")
@@ -79,6 +80,7 @@ test "no edit writes over its input" with scenarios {
     "delete-sheet orders.rbk Setup",
     "move-columns orders.rbk Orders B --before A",
     "move-sheet orders.rbk Orders",
+    "rename-sheet orders.rbk Setup Setup",
   )
   with_orders(() => {
     before = read_file_bytes("orders.rbk")
@@ -415,5 +417,58 @@ test "a move needs --before to be one row or column of the sheet" with scenarios
     }
 
     expect read_file_bytes("new") is none
+  })
+}
+
+const year = """
+  name Sales2026 = Draft!B2:B4
+  name Rate = Setup!B1
+  name Old = #REF!
+  sheet Draft
+  A1 "Rate"
+  B2:B4 10
+  C2:C4 =B2*(1+Rate)
+  B5 =SUM(Sales2026)+Draft!B1
+  sheet Setup
+  B1 0.25
+  B2 =Draft!B5+INDIRECT("Draft!B5")
+  B3 =RATE(12,1,Rate)+Old
+
+  """
+
+// Runs a test's commands on a machine that has the workbook year.rbk.
+fn with_year(scene: fn()) {
+  scenarios.run(main, autostart: false, files: [("year.txt", year)], () => {
+    expect run_command("build year.txt -o year.rbk") == CommandResult {}
+    scene()
+  })
+}
+
+test "a sheet takes its name as typed, and renaming it back gives the same file" with scenarios {
+  (name, label) = each(
+    ("Draft", "Draft"),
+    ("DRAFT", "DRAFT"),
+    ("rate", "rate"),
+    (" 2027 plan", "' 2027 plan'"),
+    ("--old", "'--old'"),
+  )
+  with_year(() => {
+    expect run_command("rename-sheet -o new -- year.rbk draft '{name}'") == CommandResult {}
+    expect run_command("print new").stdout.contains("\nB2 ={label}!B5+INDIRECT(\"Draft!B5\")\n")
+    expect (read_file_bytes("new") == read_file_bytes("year.rbk")) == (name == "Draft")
+    expect run_command("rename-sheet -o back -- new '{name}' Draft") == CommandResult {}
+    expect read_file_bytes("back") == read_file_bytes("year.rbk")
+  })
+}
+
+test "a sheet isn't renamed if it's unknown, or if the name is empty or taken" with scenarios {
+  with_year(() => {
+    expect run_command("rename-sheet year.rbk Rate Plan -o never.rbk")
+      == failure(1, "there's no sheet named Rate")
+    expect run_command("rename-sheet year.rbk Draft '' -o never.rbk")
+      == failure(1, "a sheet's name can't be empty")
+    expect run_command("rename-sheet year.rbk Draft SETUP -o never.rbk")
+      == failure(1, "there's already a sheet named SETUP")
+    expect read_file_bytes("never.rbk") is none
   })
 }

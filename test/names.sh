@@ -47,6 +47,10 @@ for name in Größe "$(printf 'o\314\210')" कीमत 📈 "$(printf '\357\27
   has_sheets "$name" S
   "$PROGRAM" move-sheet named S --before "$name" -o new
   has_sheets S "$name"
+  "$PROGRAM" rename-sheet book S "$name" -o new
+  has_sheets "$name"
+  "$PROGRAM" rename-sheet named "$name" T -o new
+  has_sheets S T
   "$PROGRAM" move-rows named "$name" 2 --before 1 -o new
   "$PROGRAM" move-columns named "$name" B --before A -o new
   for action in insert delete; do
@@ -68,6 +72,8 @@ for bytes in '\366' 'a\200' 'a\303' '\300\257' '\355\240\200' '\364\220\200\200'
   refused move-columns named "$name" B --before A
   refused move-sheet named "$name"
   refused move-sheet book S --before "$name"
+  refused rename-sheet named "$name" T
+  refused rename-sheet book S "$name"
   for action in insert delete; do
     refused "$action-rows" named "$name" 1
     refused "$action-columns" named "$name" A

@@ -63,6 +63,9 @@ move-columns $input S A --before C
 move-columns $input S A -o new
 move-sheet $input S -o new
 move-sheet $input S --before S -o new
+rename-sheet $input S T -o new
+rename-sheet $input S '' -o new
+rename-sheet $input S T
 delete-sheet $input S -o book
 delete-sheet $input S -o no/new
 delete-rows $input S 0 -o new

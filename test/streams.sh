@@ -33,6 +33,7 @@ delete-sheet book S
 insert-rows book S 1
 insert-columns book S A
 insert-sheet book New
+rename-sheet book S New
 EDITS
 
 # If the list has nowhere else to go, the edit is refused.
