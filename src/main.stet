@@ -31,6 +31,7 @@ type Command =
   | delete_sheet(book: cli.File, sheet: Text, Output)  // delete a sheet
   | move_sheet(book: cli.File, sheet: Text, SheetOptions)  // reorder the sheets
   | rename_sheet(book: cli.File, sheet: Text, name: Text, Output)  // give a sheet a new name
+  | rename_area(book: cli.File, area: Text, name: Text, Output)  // give a named area a new name
 
 data Output {
   out: cli.File?,  // where to write the new workbook (required)
@@ -105,7 +106,7 @@ fn Command.input(self) -> cli.File {
     :insert_columns(file, _, _, _) | :delete_columns(file, _, _, _) => file
     :move_rows(file, _, _, _) | :move_columns(file, _, _, _) => file
     :insert_sheet(file, _, _) | :delete_sheet(file, _, _) | :move_sheet(file, _, _) => file
-    :rename_sheet(file, _, _, _) => file
+    :rename_sheet(file, _, _, _) | :rename_area(file, _, _, _) => file
   }
 }
 
@@ -157,6 +158,8 @@ fn run(command: Command) {
       edit_file(file, required(options.out), book => move_sheet(book, sheet, options.before))
     :rename_sheet(file, sheet, name, output) =>
       edit_file(file, required(output.out), book => rename_sheet(book, sheet, name))
+    :rename_area(file, area, name, output) =>
+      edit_file(file, required(output.out), book => rename_area(book, area, name))
   }
 }
 
@@ -226,6 +229,23 @@ fn bad_sheet_name(refusal: Refusal, name: Str) -> Failure {
   }
 
   Failure { stage: :refused, message }
+}
+
+// These names needn't go through as_given, since no word has a private-use character.
+fn rename_area(book: Workbook, area: Str, name: Str) -> Outcome {
+  position = book.find_area(area) else fail Failure {
+    stage: :refused,
+    message: "there's no area named {words.sheet_label(area)}",
+  }
+
+  renames.rename_area(book, position, name) catch e {
+    message: Text = match e {
+      :bad_name => "an area's name has to be one word that isn't a cell, TRUE or FALSE"
+      :name_taken => "there's already an area named {name}"
+    }
+
+    fail Failure { stage: :refused, message }
+  }
 }
 
 fn move_sheet(book: Workbook, name: Str, before: Text?) -> Outcome {

@@ -58,6 +58,7 @@ test "every command that writes a workbook needs --out" with scenarios {
     "move-rows orders.rbk Orders 2 --before 2",
     "move-sheet orders.rbk Setup --before Setup",
     "rename-sheet orders.rbk Setup Orders",
+    "rename-area orders.rbk Rate 2",
   )
   with_orders(() => {
     expect run_command(command) == failure(2, "--out is needed (see --help)")
@@ -81,6 +82,7 @@ test "no edit writes over its input" with scenarios {
     "move-columns orders.rbk Orders B --before A",
     "move-sheet orders.rbk Orders",
     "rename-sheet orders.rbk Setup Setup",
+    "rename-area orders.rbk Rate Tax",
   )
   with_orders(() => {
     before = read_file_bytes("orders.rbk")
@@ -469,6 +471,65 @@ test "a sheet isn't renamed if it's unknown, or if the name is empty or taken" w
       == failure(1, "a sheet's name can't be empty")
     expect run_command("rename-sheet year.rbk Draft SETUP -o never.rbk")
       == failure(1, "there's already a sheet named SETUP")
+    expect read_file_bytes("never.rbk") is none
+  })
+}
+
+test "a sheet and two areas are renamed in turn, and then renamed back" with scenarios {
+  with_year(() => {
+    for command in [
+      `rename-sheet year.rbk draft "Bob's plan" -o one.rbk`,
+      "rename-area one.rbk RATE Mark_up.net -o two.rbk",
+      "rename-area two.rbk Sales2026 SALES2026 -o three.rbk",
+      "rename-area three.rbk mark_up.NET Rate -o four.rbk",
+      `rename-sheet four.rbk "BOB'S PLAN" Draft -o five.rbk`,
+      "rename-area five.rbk Sales2026 Sales2026 -o back.rbk",
+    ] {
+      expect run_command(command) == CommandResult {}
+    }
+
+    expect run_command("print three.rbk") == CommandResult {
+      stdout: """
+        name SALES2026 = 'Bob''s plan'!$B$2:$B$4
+        name Mark_up.net = Setup!$B$1
+        name Old = #REF!
+        sheet 'Bob''s plan'
+        A1 "Rate"
+        B2:B4 10
+        C2:C4 =B2*(1+Mark_up.net)
+        B5 =SUM(SALES2026)+'Bob''s plan'!B1
+        sheet Setup
+        B1 0.25
+        B2 ='Bob''s plan'!B5+INDIRECT("Draft!B5")
+        B3 =RATE(12,1,Mark_up.net)+Old
+
+        """,
+    }
+
+    expect read_file_bytes("back.rbk") == read_file_bytes("year.rbk")
+  })
+}
+
+test "renaming an area to what it's called writes the same workbook" with scenarios {
+  with_year(() => {
+    expect run_command("rename-area year.rbk old Old -o new") == CommandResult {}
+    expect read_file_bytes("new") == read_file_bytes("year.rbk")
+  })
+}
+
+test "an area isn't renamed if it's unknown, or if the name is bad or taken" with scenarios {
+  with_year(() => {
+    expect run_command("rename-area year.rbk Draft Plan -o never.rbk")
+      == failure(1, "there's no area named Draft")
+    expect run_command("rename-area year.rbk 'Rate ' Tax -o never.rbk")
+      == failure(1, "there's no area named 'Rate '")
+    expect run_command("rename-area year.rbk Rate old -o never.rbk")
+      == failure(1, "there's already an area named old")
+    for name in ["net sales", "", "2027", "FY2027", "true"] {
+      expect run_command("rename-area year.rbk Sales2026 '{name}' -o never.rbk")
+        == failure(1, "an area's name has to be one word that isn't a cell, TRUE or FALSE")
+    }
+
     expect read_file_bytes("never.rbk") is none
   })
 }

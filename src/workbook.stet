@@ -26,6 +26,11 @@ pub fn Workbook.find_sheet(self, name: Str) -> Size? {
   @sheets.find_where(sheet => words.key(sheet.name) == key)
 }
 
+pub fn Workbook.find_area(self, name: Str) -> Size? {
+  key = words.key(name)
+  @names.find_where(named => words.key(named.name) == key)
+}
+
 // A constant has none.
 pub fn Content.tokens(self) -> [Token] {
   match self {

@@ -1,5 +1,5 @@
 #!/bin/sh
-# Runs the built program, $PROGRAM, with sheets' names whose exact bytes matter.
+# Runs the built program, $PROGRAM, with names whose exact bytes matter.
 set -eu
 
 echo 'sheet S' > book.txt
@@ -78,4 +78,17 @@ for bytes in '\366' 'a\200' 'a\303' '\300\257' '\355\240\200' '\364\220\200\200'
     refused "$action-rows" named "$name" 1
     refused "$action-columns" named "$name" A
   done
+done
+
+# An area is found however its accent is stored, and takes no name that isn't UTF-8.
+printf 'name Größe = #REF!\n' > area.txt
+"$PROGRAM" build area.txt -o area
+"$PROGRAM" rename-area area "$(printf 'GRO\314\210SSE')" Maß -o new
+[ "$("$PROGRAM" print new)" = 'name Maß = #REF!' ]
+latin1=$(printf 'Gr\366\337e')
+for names in "$latin1 Size" "Größe $latin1"; do
+  code=0
+  "$PROGRAM" rename-area area $names -o refused 2> error || code=$?
+  [ "$code" = 1 ] || { echo "rename-area exited with $code"; exit 1; }
+  [ ! -e refused ]
 done

@@ -2,7 +2,7 @@
 # Runs the built program, $PROGRAM, with its standard output or standard error sent to its input.
 set -eu
 
-printf 'sheet S\nA1 =A5\nA5 1\n' > original.txt
+printf 'name N = #REF!\nsheet S\nA1 =A5\nA5 1\n' > original.txt
 "$PROGRAM" build original.txt -o original
 
 # Runs a command on `book`, a fresh copy of the file $1. It has to exit with 2, and write nothing
@@ -66,6 +66,9 @@ move-sheet $input S --before S -o new
 rename-sheet $input S T -o new
 rename-sheet $input S '' -o new
 rename-sheet $input S T
+rename-area $input N M -o new
+rename-area $input N Q1 -o new
+rename-area $input N M
 delete-sheet $input S -o book
 delete-sheet $input S -o no/new
 delete-rows $input S 0 -o new
