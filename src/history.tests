@@ -1,7 +1,7 @@
 // Compares a series of edits, of every kind, with a slow model in which nothing is ever rewritten.
 // Each sheet, row and column has an id for life, and a reference holds the ids at its ends. An edit
-// only changes the lists of ids, and an address is found by searching them. Pairs are (row,
-// column).
+// only changes the lists of ids or a name, and an address is found by searching them. Pairs are
+// (row, column).
 //
 // It stays near the top left of the sheets. model.tests covers their far edges.
 import random { Rng }
@@ -11,6 +11,7 @@ import ./file_writer
 import ./following { LineEdit }
 import ./grid { Axis, Interval }
 import ./helpers { printed }
+import ./renames
 import ./report
 import ./restructure { Outcome }
 import ./sheet_edits
@@ -19,7 +20,9 @@ import ./text_reader
 import ./workbook { Workbook }
 
 const edits_in_a_series = 6
-const names = ["One", "Two"]
+
+// What a sheet or an area may be renamed to. F is also the function, and most are columns too.
+const new_names = ["One", "two", "TWO", "F", "a", "Tab_0", "TAB_1"]
 
 data End { id: Int, is_fixed: Bool }
 
@@ -31,12 +34,14 @@ type Operand = range(Range) | name(Size) | lost
 // A cell with no operands holds a constant.
 data Cell { sheet: Int, ids: [Int; 2], constant: Int, operands: List<Operand> }
 
-// `lines` has each sheet's rows and columns, by the sheet's id, and `order` has the sheets that
-// exist.
+// `tabs` has each sheet's name, and `lines` its rows and columns, by the sheet's id. `order` has
+// the sheets that exist.
 data Model {
   order: List<Int> = [],
+  tabs: List<Text> = [],
   lines: List<[List<Int>; 2]> = [],
   next_id: Int = 100,
+  names: List<Text> = ["One", "Two"],
   targets: List<Operand> = [],
   cells: List<Cell> = [],
 }
@@ -47,10 +52,13 @@ type Edit =
   | insert_sheet(Size)
   | delete_sheet(Size)
   | move_sheet(from: Size, before: Size)
+  | rename_sheet(Size, name: Text)
+  | rename_area(Size, name: Text)
 
 // Until the first edit, a line's id is its position.
 fn Model.add_sheet(edit self, position: Size) {
   @order.insert(position, @lines.size)
+  @tabs.push("Tab_{@lines.size}")
   @lines.push([List.filled_by(40, at => at), List.filled_by(40, at => at)])
 }
 
@@ -69,7 +77,7 @@ fn Model.address(self, cell: Cell) -> Text {
 fn Model.spell(self, operand: Operand) -> Text {
   match operand {
     :lost => "#REF!"
-    :name(name) => names[name]
+    :name(name) => @names[name]
     :range(range) => {
       var corners: List<Text> = ["", ""]
       for axis in [1, 0] {
@@ -79,7 +87,7 @@ fn Model.spell(self, operand: Operand) -> Text {
       }
 
       if range.ends.all(ends => not ends.is_empty()) { corners.dedup() }
-      (if range.names_sheet { "Tab_{range.sheet}!" } else { "" }) + corners.join(":")
+      (if range.names_sheet { "{@tabs[range.sheet]}!" } else { "" }) + corners.join(":")
     }
   }
 }
@@ -108,7 +116,7 @@ fn Model.shared_form(self, cell: Cell) -> List<Operand> {
 }
 
 fn Model.name_lines(self) -> List<Text> {
-  List.filled_by(names.size, name => "name {names[name]} = {@spell(@targets[name])}")
+  List.filled_by(@names.size, name => "name {@names[name]} = {@spell(@targets[name])}")
 }
 
 fn random_range(edit rng: Rng, sheet: Int, names_sheet: Bool, is_pinned: Bool) -> Range {
@@ -128,10 +136,10 @@ fn random_range(edit rng: Rng, sheet: Int, names_sheet: Bool, is_pinned: Bool) -
   Range { sheet, names_sheet, ends }
 }
 
-fn random_operand(edit rng: Rng, home: Int) -> Operand {
+fn random_operand(edit rng: Rng, home: Int, names: Size) -> Operand {
   match rng.below(8) {
     0 => :lost
-    1 => :name(rng.below(names.size))
+    1 => :name(rng.below(names))
     2..=4 => :range(random_range(edit rng, rng.below(3), true, false))
     else => :range(random_range(edit rng, home, false, false))
   }
@@ -159,7 +167,7 @@ fn Cell.copied(self, by: [Int; 2]) -> Cell {
 fn random_start(edit rng: Rng) -> (Model, Text) {
   var model = Model {}
   for sheet in 0..3 { model.add_sheet(sheet) }
-  for _ in names {
+  for _ in 0..model.names.size {
     model.targets.push(:range(random_range(edit rng, rng.below(3), true, true)))
   }
 
@@ -168,7 +176,9 @@ fn random_start(edit rng: Rng) -> (Model, Text) {
     text.push("sheet Tab_{sheet}")
     for left in [0, 4] {
       var first = Cell { sheet, ids: [rng.below(4), left], constant: rng.below(99), operands: [] }
-      for _ in 0..rng.below(4) { first.operands.push(random_operand(edit rng, sheet)) }
+      for _ in 0..rng.below(4) {
+        first.operands.push(random_operand(edit rng, sheet, model.names.size))
+      }
 
       (down, across) = (rng.below(5), rng.below(4))
       last = first.copied([down, across])
@@ -182,13 +192,19 @@ fn random_start(edit rng: Rng) -> (Model, Text) {
   (model, text.join("\n"))
 }
 
-fn random_edit(edit rng: Rng, sheets: Size) -> Edit {
-  kind = rng.below(13)
+fn random_edit(edit rng: Rng, sheets: Size, names: Size) -> Edit {
+  kind = rng.below(15)
   if kind == 0 or sheets == 0 { return :insert_sheet(rng.below(sheets + 1)) }
   if kind == 1 { return :delete_sheet(rng.below(sheets)) }
   if kind == 8 {
     from = rng.below(sheets)
     return :move_sheet(from, (from + 1 + rng.below(sheets)) % (sheets + 1))
+  }
+
+  if kind >= 13 {
+    name = new_names[rng.below(new_names.size)]
+    if kind == 13 { return :rename_sheet(rng.below(sheets), name) }
+    return :rename_area(rng.below(names), name)
   }
 
   (sheet, axis, at, count) = (rng.below(sheets), rng.below(2), rng.below(8), 1 + rng.below(3))
@@ -205,12 +221,25 @@ fn move_ids(edit ids: List<Int>, at: Size, count: Size, before: Size) {
     + ids[before..].filter(id => not moved.has(id))
 }
 
+// Returns true for a rename to what another of the same kind is called.
+fn Model.refuses(self, change: Edit) -> Bool {
+  match change {
+    :rename_sheet(position, name) =>
+      @order.any(id => id != @order[position] and @tabs[id].equals_no_case_ascii(name))
+    :rename_area(position, name) =>
+      @names.any(other => other != @names[position] and other.equals_no_case_ascii(name))
+    else => false
+  }
+}
+
 // This leaves references and cells that use an id which is gone.
 fn Model.change_ids(edit self, change: Edit) {
   match change {
     :insert_sheet(position) => @add_sheet(position)
     :delete_sheet(position) => _ = @order.remove(position)
     :move_sheet(from, before) => move_ids(edit @order, from, 1, before)
+    :rename_sheet(position, name) => @tabs[@order[position]] = name
+    :rename_area(position, name) => @names[position] = name
     :move_lines(sheet, axis, at, count, before) =>
       move_ids(edit @lines[@order[sheet]][axis], at, count, before)
     :lines(is_insert, sheet, axis, at, count) => for _ in 0..count {
@@ -284,7 +313,7 @@ fn Model.apply(edit self, change: Edit) -> Losses {
     @targets[name] = left
     if fate is some(effect) {
       losses.names.push(
-        "name {names[name]} {wording(effect)} {before.spell(target)}, now {@spell(left)}"
+        "name {@names[name]} {wording(effect)} {before.spell(target)}, now {@spell(left)}"
       )
     }
   }
@@ -313,7 +342,7 @@ fn Model.apply(edit self, change: Edit) -> Losses {
     if clauses.is_empty() { continue }
     (from, to) = (before.address(was), @address(now))
     origin = if from == to { "" } else { "(moved from {from}) " }
-    losses.cells["Tab_{now.sheet}!{to}"] = Listed {
+    losses.cells["{@tabs[now.sheet]}!{to}"] = Listed {
       rest_of_line: "{origin}{clauses.join(", ")}, now {@content(now)}",
       effects: fates.map(fate => fate.1),
       shared_form: @shared_form(now),
@@ -329,6 +358,8 @@ fn edited(book: Workbook, change: Edit, new_sheet: Int) -> Outcome {
     :insert_sheet(position) => sheet_edits.insert_sheet(book, position, "Tab_{new_sheet}")
     :delete_sheet(position) => sheet_edits.delete_sheet(book, position)
     :move_sheet(from, before) => sheet_edits.move_sheet(book, from, before)
+    :rename_sheet(position, name) => renames.rename_sheet(book, position, name)
+    :rename_area(position, name) => renames.rename_area(book, position, name)
     :move_lines(sheet, axis, at, count, before) => {
       lines = Interval { first: at + 1, last: at + count }
       shift = Shift { action: :move(before + 1), axis: Axis.all[axis], lines }
@@ -353,7 +384,7 @@ fn check_cells(book: Workbook, model: Model) {
   for position, sheet in model.order {
     cells = model.cells.filter(cell => cell.sheet == sheet)
     section = sections[1 + position]
-    expect section[0] == "Tab_{sheet}"
+    expect section[0] == model.tabs[sheet]
     expect section[1..].sorted()
       == cells.map(cell => "{model.address(cell)} {model.content(cell)}").sorted()
   }
@@ -390,7 +421,13 @@ fn check_series(edit rng: Rng) {
   (start, text) = random_start(edit rng)
   var model = start, book = text_reader.read(text)
   for _ in 0..edits_in_a_series {
-    change = random_edit(edit rng, model.order.size)
+    change = random_edit(edit rng, model.order.size, model.names.size)
+    if model.refuses(change) {
+      expect edited(book, change, model.lines.size) fails sheet_edits.Refusal.name_taken
+        | renames.AreaRefusal.name_taken
+      continue
+    }
+
     outcome = edited(book, change, model.lines.size)
     check_report(book, outcome, model.apply(change))
 
@@ -401,6 +438,6 @@ fn check_series(edit rng: Rng) {
 }
 
 test "one edit after another gives the model's cells and report" {
-  var rng = random.new(each(0..32))
+  var rng = random.new(each(0..38))
   for _ in 0..50 { check_series(edit rng) }
 }
