@@ -93,8 +93,6 @@ pub fn renaming_a_sheet_back_restores(
   there = rename_sheet(book, position, name) catch _ { return proof_only(true) }
   found = there.book.find_sheet(name) else return proof_only(false)
   back = rename_sheet(there.book, found, book.sheets[position].name)
-  prove every at, sheet in book.sheets { identical(back.book.sheets[at], sheet) }
-  prove identical(back.book.sheets, book.sheets)
   proof_only(identical(back.book, book))
 }
 
@@ -111,8 +109,6 @@ pub fn renaming_an_area_back_restores(
   there = rename_area(book, position, name) catch _ { return proof_only(true) }
   found = there.book.find_area(name) else return proof_only(false)
   back = rename_area(there.book, found, book.names[position].name)
-  prove every at, named in book.names { identical(back.book.names[at], named) }
-  prove identical(back.book.names, book.names)
   proof_only(identical(back.book, book))
 }
 
