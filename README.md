@@ -1,8 +1,8 @@
 # rebook
 
 Inserts, deletes and moves rows, columns and sheets in a binary workbook, and rewrites the references
-in its stored formulas. It also builds workbooks from text and prints them. It never calculates a
-value. FORMAT.md describes the text and the binary file.
+in its stored formulas. It also renames sheets and named areas, builds workbooks from text and prints
+them. It never calculates a value. FORMAT.md describes the text and the binary file.
 
 ## Running it
 `stet build` makes the program as tmp/main. With that on your path as `rebook`:
@@ -51,6 +51,21 @@ listed as having `gained cells in` it if the moved rows landed inside, or else a
 - Rows that are put just outside a range don't join it. To add one to a total, put it between two of
   the total's rows.
 
+A rename shows in every formula and named area that had the old name, and lists nothing:
+
+    $ rebook rename-sheet orders.rbk setup '2027 rates' -o one.rbk
+    $ rebook rename-area one.rbk Rate Tax -o two.rbk
+    $ rebook print two.rbk | grep Tax
+    name Tax = '2027 rates'!$B$1
+    C2:C4 =B2*(1+Tax)
+    A1 "Tax"
+
+**A name inside a string isn't changed.** After the sheet Draft is renamed, `INDIRECT("Draft!B5")`
+still says Draft, so check those yourself. Text in cells and the names of functions stay too.
+
+An area's name is one word that isn't a cell, `TRUE` or `FALSE`. So `Sales2027` and `FY_2027` will do,
+but `FY2027` and `Q1` are cells, and are refused.
+
 | Command | What it does |
 |-|-|
 | `print orders.rbk --cells` | Prints each cell of a block on its own line |
@@ -63,6 +78,8 @@ listed as having `gained cells in` it if the moved rows landed inside, or else a
 | `insert-sheet orders.rbk Notes --before Setup -o new.rbk` | Adds an empty sheet, at the end if there's no `--before` |
 | `delete-sheet orders.rbk Setup -o new.rbk` | Deletes a sheet |
 | `move-sheet orders.rbk Setup --before Orders -o new.rbk` | Moves a sheet, to the end if there's no `--before` |
+| `rename-sheet orders.rbk Setup Rates -o new.rbk` | Renames a sheet |
+| `rename-area orders.rbk Rate Tax -o new.rbk` | Renames a named area |
 
 It exits with 0 if it did the job, even if formulas lost or gained cells, with 1 if the input or the
 edit was refused, with 2 for a bad command line or a file that can't be read, and with 3 if output was
@@ -102,6 +119,14 @@ crash is only tested.
 - The list is exact here too. An insertion or a move lists nothing, and what was already `#REF!`
   isn't listed again.
 
+**Renames** (src/renames.stet)
+- A rename changes only the one name, to exactly what was asked, and lists nothing. Every block and
+  named area is stored as it was, and so refers to the same cells.
+- It's refused just when a sheet's name is empty, an area's isn't allowed, or another of the same
+  kind has it. So no two come to share a name. Which words an area may have, and which names count as
+  the same, are only tested.
+- Renaming back is never refused, and gives the workbook that you started with.
+
 **Printing** (src/grammar.stet)
 - A formula keeps every parenthesis that it needs: read by FORMAT.md's rules, its operands,
   operators and parentheses give back the stored tokens. The proof stops before those symbols become
@@ -117,18 +142,19 @@ crash is only tested.
 ## What's checked each time that a file is read
 Its checksum, its directory, and its names, blocks and tokens. It's proved that no workbook gets
 past a wrong checksum, and no sheet past a wrong offset or size in its entry. The other checks are
-only tested, each with a file that's forged to fail it. The proofs of the edits rely on two of them:
-that blocks don't overlap, and that a named area is fixed and has a sheet.
+only tested, each with a file that's forged to fail it. The proofs of the edits rely on three of them:
+that blocks don't overlap, that a named area is fixed and has a sheet, and that names are valid and
+aren't used twice.
 
 ## What's only tested
-- Turning a command line into an edit, which includes finding a sheet by its name, and refusing a
-  name that isn't UTF-8, or a `--before` that's missing, malformed or among the moved rows.
+- Turning a command line into an edit, which includes finding a sheet or an area by its name, and
+  refusing a name that isn't UTF-8, or a `--before` that's missing, malformed or among the moved rows.
 - Refusing a range of columns that could be meant as names, such as `Jan:Dec`.
 - Turning the list into text, and keeping that out of a workbook that's piped. Also that no cell is
   listed twice, that a block is split no more than it has to be, and that a move to where things
-  already are writes the same file.
+  already are, or a rename to the same name, writes the same file.
 - An edit together with reading, writing and printing its workbook. Two models check it cell by
-  cell: one on 5,000 single insertions and deletions and 5,000 moves, and one on 1,600 series of six
+  cell: one on 5,000 single insertions and deletions and 5,000 moves, and one on 1,900 series of six
   edits of every kind, where it checks the printed report too.
 - Printed text builds the same workbook again: for nestings of any three operators, every pair of
   kinds of operand, every character in a string, awkward names, and generated formulas. A formula
@@ -138,4 +164,4 @@ that blocks don't overlap, and that a named area is fixed and has a sheet.
 - Workbooks that fill a sheet. They're held in memory: editing three million separate cells took
   about 2 seconds and 1.8 GB. A block costs the same whatever its size, unless it has to be split.
   Splitting a formula of ten ranges a million ways took 11 seconds and 5.6 GB. A move costs about
-  the same as a deletion.
+  the same as a deletion, and a rename the same as inserting a sheet.
