@@ -87,57 +87,56 @@ lost. It also exits with 2 if its output or errors are sent to its input, as by 
 isn't checked for `--help`, or for a command line that can't be parsed.
 
 ## What's proved
-These hold for every workbook in memory, whenever the edit or the printing finishes. That they never
-crash is only tested.
+The rules for edits and printing are proved for every workbook in memory. Reading your file, saving
+the result and wording the list are only tested, and so is that a command never crashes.
 
 **Row and column edits** (src/following.stet, src/move_rules.stet and src/edit_rules.stet)
-- A reference keeps every cell that it covered and that survives, and takes in no other cell that
-  existed before, unless a move tears it. If all its cells are gone, it's written as `#REF!`. Its
-  sheet, its other axis and its `$` signs don't change, and its ends don't cross. A named area
-  changes as a fixed reference to its cells would.
+- A reference or a named area keeps all of its cells that survive, and gains only new, empty ones,
+  unless a move tears it. If all its cells are gone, it becomes `#REF!`.
+- It keeps its sheet, its `$` signs and the order of its ends. A row edit never changes its columns,
+  so `A:A` stays as it is, and a column edit never changes its rows.
 - The new workbook has every cell that survives, in its new place, and no other. Each has its old
   constant, or the formula that it would have had on its own, however its block was split or joined.
   Blocks that didn't overlap still don't.
-- Every formula and named area that lost or gained cells is in the list, and no other is. A
-  formula's entry has just what it lost and gained, and its new formula.
-- A deletion's losses are what it took any cell from. An insertion's are just what it turned into
-  `#REF!`. Both include the formulas that use such a name.
-- A move loses no cell and makes no `#REF!`. It lists a reference just when that covers different
-  cells than it did, and never if its rows or columns are still together.
+- A deletion lists each formula and named area that lost a cell. An insertion lists those where it
+  made a `#REF!`. A move lists those that now cover different cells, and never a range whose rows or
+  columns are still together.
+- A formula that uses a listed name is listed too, and nothing else is. Each formula is listed with
+  just what it lost and gained, and with its new formula.
+- A move loses no cell and makes no `#REF!`.
 - A torn range ends on rows or columns that weren't asked to move. It has lost just the moved ones
   that it had, or gained just those that it lacked, and the list says which.
-- If a move doesn't list a cell or a reference, moving back gives it what it had. That's proved of
-  one at a time, and tested of whole workbooks.
-- An edit that gets past the command line is refused just when it would push a stored cell off the
-  sheet.
+- If a move doesn't list a cell or a reference, moving back gives it what it had. That's proved for
+  each one alone, and only tested for a whole workbook.
+- Apart from a problem with a file or the command line, an edit is refused just when it would push a
+  stored cell off the sheet.
 
 **Sheet edits** (src/sheet_rules.stet)
 - Every other sheet keeps its name, its order and its cells. A reference or a named area keeps its
   cells and finds the same sheet, or is written as `#REF!` if that was deleted.
 - A moved sheet keeps those too, and goes where it was asked to. That's refused just when it's to go
   before itself.
-- The list is exact here too. An insertion or a move lists nothing, and what was already `#REF!`
-  isn't listed again.
+- Deleting a sheet lists just the formulas and named areas that referred to it, and the formulas
+  that use such a name. Inserting or moving one lists nothing.
 
 **Renames** (src/renames.stet)
 - A rename changes only the one name, to exactly what was asked, and lists nothing. Every block and
   named area is stored as it was, and so refers to the same cells.
-- It's refused just when a sheet's name is empty, an area's isn't allowed, or another of the same
-  kind has it. So no two come to share a name. Which words an area may have, and which names count as
-  the same, are only tested.
+- A new name is refused just when it's empty, isn't allowed for an area, or is taken. So no two
+  sheets, and no two areas, come to share a name. Which words an area may have, and which names
+  count as the same, are only tested.
 - Renaming back is never refused, and gives the workbook that you started with.
 
 **Printing** (src/grammar.stet)
-- A formula keeps every parenthesis that it needs: read by FORMAT.md's rules, its operands,
-  operators and parentheses give back the stored tokens. The proof stops before those symbols become
-  text, and it's about FORMAT.md's rules and not about the parser.
+- A printed formula has every parenthesis that it needs to mean what the stored one does, by
+  FORMAT.md's rules. How each of its parts is spelled, and that `build` follows those rules, are only
+  tested.
 
 **Files** (src/main.stet and src/file_reader.stet)
-- A workbook is only written by a save, after finding that the output isn't the input. An edit's
-  losses are only listed once it's saved. A save is all or nothing, except to a stream such as
-  `/dev/stdout`.
-- No command starts until standard output and standard error have each been checked against its
-  input. That the check finds the same file, by any path or link, is only tested.
+- No command starts until it has checked that neither standard output nor standard error is its
+  input, and nothing is saved until `-o` has passed the same check. That these checks know the input
+  by any path or link is only tested.
+- An edit's losses are only listed once the new workbook is saved.
 
 ## What's checked each time that a file is read
 Its checksum, its directory, and its names, blocks and tokens. It's proved that no workbook gets
@@ -159,8 +158,10 @@ aren't used twice.
 - Printed text builds the same workbook again: for nestings of any three operators, every pair of
   kinds of operand, every character in a string, awkward names, and generated formulas. A formula
   has no spare parentheses.
-- Both formats, files that are cut short or have a bit flipped, an output that's a link to the
-  input, and saving through a crash or a failing disk.
+- Both formats, files that are cut short or have a bit flipped, and an output that's a link to the
+  input.
+- A save is all or nothing, even through a crash or a failing disk, unless it's to a stream such as
+  `/dev/stdout`.
 - Workbooks that fill a sheet. They're held in memory: editing three million separate cells took
   about 2 seconds and 1.8 GB. A block costs the same whatever its size, unless it has to be split.
   Splitting a formula of ten ranges a million ways took 11 seconds and 5.6 GB. A move costs about
