@@ -533,3 +533,13 @@ test "an area isn't renamed if it's unknown, or if the name is bad or taken" wit
     expect read_file_bytes("never.rbk") is none
   })
 }
+
+test "a pipeline that gives no text doesn't empty the workbook" with scenarios {
+  with_orders(() => {
+    before = read_file_bytes("orders.rbk")
+    write_file("blank.txt", each("", "\n  \r\n"))
+    expect run_command("build blank.txt -o orders.rbk")
+      == failure(1, "blank.txt:1:1: the text is empty")
+    expect read_file_bytes("orders.rbk") == before
+  })
+}
