@@ -122,3 +122,20 @@ test "every column reads back, even if an area has its name" {
   book = Workbook { strings: [], names, sheets: [Sheet { name: "S", blocks }] }
   expect text_reader.read(printed(book)) == book
 }
+
+test "a workbook reads back however little it has, and only one with nothing gets a comment" {
+  (areas, sheets, layout) = (each(0..3), each(0..3), each(Layout.all))
+  book = Workbook {
+    strings: [],
+    names: List.filled_by(areas, at => NamedArea { name: "N_{at}", target: none }),
+    sheets: List.filled_by(sheets, at => Sheet { name: "S{at}", blocks: [] }),
+  }
+
+  text = printed(book, layout)
+  expect text_reader.read(text) == book
+  if areas + sheets == 0 {
+    expect text == "# no sheets"
+  } else {
+    expect text.lines().size == areas + sheets
+  }
+}

@@ -153,3 +153,11 @@ test "names that are also columns can be used beside those columns and their cel
   book = read("{names}E2 =SUM(JAN:DEC)+SUM($Jan:$Dec)+SUM(a:c)+jan-DEC\nE3 =Jan1:dec$2")
   expect printed(book) == "{names}E2 =SUM(JAN:DEC)+SUM($JAN:$DEC)+SUM(A:C)+Jan-Dec\nE3 =JAN1:DEC$2"
 }
+
+test "text with nothing but blank lines is refused, and a comment is enough to build" {
+  var text = Text(each("", "\u{feff}"))
+  for _ in 0..4 { text += each("", " ", "\t", "\u{c}", "\r", "\n") }
+
+  expect error_in(text) == "1:1: the text is empty"
+  expect read("{text}#\n") == Workbook { strings: [], names: [], sheets: [] }
+}

@@ -1,5 +1,5 @@
 #!/bin/sh
-# Runs the built program, $PROGRAM, with an output that is also where it prints.
+# Runs the built program, $PROGRAM, in pipelines, and with an output that is also where it prints.
 set -eu
 
 printf 'sheet S\nA1 1\nB2 =A1\nsheet T\nA1 =S!A1\n' > book.txt
@@ -46,6 +46,26 @@ echo 'rebook: --out is where both output and errors go, so losses could not be l
 code=0
 "$PROGRAM" delete-rows book S 1 -o /dev/stdout > new 2> /dev/full || code=$?
 [ "$code" = 3 ]
+
+# However no text arrives, the output stays as it was.
+cp book original
+: > nothing.txt
+while read -r way; do
+  code=0
+  eval "$way -o book" 2> error || code=$?
+  [ "$code" = 1 ] && grep -q 'the text is empty' error && cmp original book ||
+    { echo "wrong for $way"; exit 1; }
+done <<'WAYS'
+"$PROGRAM" print book | sed 's/S/T/U/' 2> /dev/null | "$PROGRAM" build /dev/stdin
+echo | "$PROGRAM" build /dev/stdin
+"$PROGRAM" build /dev/stdin < nothing.txt
+"$PROGRAM" build /dev/null
+WAYS
+
+# A workbook with no sheets still gets through a pipeline.
+"$PROGRAM" delete-sheet book T -o /dev/stdout | "$PROGRAM" delete-sheet /dev/stdin S -o none
+"$PROGRAM" print none | "$PROGRAM" build /dev/stdin -o again
+cmp none again
 
 # /dev/null keeps nothing, so it can take both.
 "$PROGRAM" delete-rows book S 1 -o /dev/null > /dev/null 2>&1
