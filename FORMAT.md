@@ -2,7 +2,8 @@
 
 ## Text
 UTF-8, with one statement on each line. Lines end with LF or CR LF. Blank lines, and lines that
-begin with `#`, are ignored.
+begin with `#`, are ignored. Text that's empty, or has only blank lines, is refused. So a workbook
+with no sheets and no areas prints as the comment `# no sheets`.
 
 | Statement | Meaning |
 |-|-|

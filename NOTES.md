@@ -15,7 +15,7 @@
    turned into `#REF!`, and the formulas that use such a name. After a move, a formula or named area
    is listed just when one of its references covers different cells than it did.
 5. A printed formula means what the stored one does, so printing and building again changes nothing,
-   whatever the areas are called.
+   whatever the areas are called, and even if there are no sheets.
 6. I lose only the cells that I asked to delete. My input file is never changed, even if I append a
    command's output or errors to it. The output is written whole or not at all.
 7. A damaged workbook is refused, and is never read as some other workbook.
@@ -27,6 +27,8 @@
 ## Other rules
 - A sheet has 1,048,576 rows and the columns A to XFD.
 - No reference spans sheets, as `Jan:Mar!A1` does elsewhere.
+- `build` refuses, with 1, text that's empty or has only blank lines, from a file or a stream. A
+  byte-order mark doesn't count as text, and a comment does.
 - A range of columns that could be meant as names, as FORMAT.md defines it, is refused with its line,
   the range as written, and the advice to use capitals.
 - A word has no combining marks, and no digits but 0 to 9. So most Hindi and Thai words, such as

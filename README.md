@@ -66,6 +66,12 @@ still says Draft, so check those yourself. Text in cells and the names of functi
 An area's name is one word that isn't a cell, `TRUE` or `FALSE`. So `Sales2027` and `FY_2027` will do,
 but `FY2027` and `Q1` are cells, and are refused.
 
+**Text that's cut off partway may still build,** as a workbook that lacks the rest. `build` refuses
+empty text, but it can't tell that a command before it in a pipeline stopped early. So build to a new
+file, and check that before you replace the old one:
+
+    $ rebook print orders.rbk | sed 's/Setup/Rates/' | rebook build /dev/stdin -o new.rbk
+
 | Command | What it does |
 |-|-|
 | `print orders.rbk --cells` | Prints each cell of a block on its own line |
@@ -148,7 +154,7 @@ aren't used twice.
 ## What's only tested
 - Turning a command line into an edit, which includes finding a sheet or an area by its name, and
   refusing a name that isn't UTF-8, or a `--before` that's missing, malformed or among the moved rows.
-- Refusing a range of columns that could be meant as names, such as `Jan:Dec`.
+- Refusing empty text, and a range of columns that could be meant as names, such as `Jan:Dec`.
 - Turning the list into text, and keeping that out of a workbook that's piped. Also that no cell is
   listed twice, that a block is split no more than it has to be, and that a move to where things
   already are, or a rename to the same name, writes the same file.
@@ -156,8 +162,8 @@ aren't used twice.
   cell: one on 5,000 single insertions and deletions and 5,000 moves, and one on 1,900 series of six
   edits of every kind, where it checks the printed report too.
 - Printed text builds the same workbook again: for nestings of any three operators, every pair of
-  kinds of operand, every character in a string, awkward names, and generated formulas. A formula
-  has no spare parentheses.
+  kinds of operand, every character in a string, awkward names, generated formulas, and a workbook
+  with no sheets. A formula has no spare parentheses.
 - Both formats, files that are cut short or have a bit flipped, and an output that's a link to the
   input.
 - A save is all or nothing, even through a crash or a failing disk, unless it's to a stream such as

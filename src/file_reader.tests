@@ -27,7 +27,7 @@ fn with_checksum(body: [u8]) -> List<u8> {
 }
 
 expect printed(decode(sample_file())) == sample
-expect printed(decode(file_writer.encode(text_reader.read("")))) == ""
+expect printed(decode(file_writer.encode(text_reader.read("# no sheets")))) == "# no sheets"
 expect decode(each("", "sheet S\n")) fails :not_a_workbook
 expect decode(with_checksum("RBK\u{1a}\u{2}\u{0}")) fails :unknown_version
 

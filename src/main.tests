@@ -543,3 +543,13 @@ test "a pipeline that gives no text doesn't empty the workbook" with scenarios {
     expect read_file_bytes("orders.rbk") == before
   })
 }
+
+test "a comment builds a workbook with no sheets, which prints as one" with scenarios {
+  with_orders(() => {
+    write_file("none.txt", "# nothing yet\n")
+    expect run_command("build none.txt -o none.rbk") == CommandResult {}
+    for command in ["print none.rbk", "print none.rbk --cells"] {
+      expect run_command(command) == CommandResult { stdout: "# no sheets\n" }
+    }
+  })
+}

@@ -8,6 +8,9 @@ import ./workbook { Block, Content, Workbook }
 pub type Layout = blocks | cells
 
 pub fn print<E>(book: Workbook, layout: Layout, print_line: fn(Str) fails E) {
+  // Empty text wouldn't build.
+  if book.names.is_empty() and book.sheets.is_empty() { print_line("# no sheets") }
+
   for named in book.names {
     print_line("name {named.name} = {formula_printer.spell_target(book, named)}")
   }

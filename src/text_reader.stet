@@ -9,7 +9,15 @@ import ./workbook { Block, NamedArea, Sheet, Workbook }
 // A sheet as it was written, with the number of each block's line.
 type Draft { name: Text, blocks: List<(Block, Int)> = [] }
 
-pub fn read(text: Str) -> Workbook {
+pub fn read(contents: Str) -> Workbook {
+  text = contents.trim_prefix("\u{feff}")
+
+  // A pipeline that fails gives no text, which mustn't pass for a workbook with no sheets.
+  var ahead = scan.new(text)
+  if ahead.skip_to_token() is none {
+    fail ParseError { message: "the text is empty", offset: 0, line: 1, column: 1 }
+  }
+
   scope = read_declarations(text)
   var strings = StringPool.new(), names = List<NamedArea>(), drafts = List<Draft>()
   each_statement(text, (edit input, line) => {
@@ -54,7 +62,7 @@ fn declare(edit positions: Map<Text, Size>, name: Str) -> Bool {
 
 // Calls `handle` for each line that isn't blank or a comment, and adds its number to any error.
 fn each_statement(text: Str, handle: fn(edit Scanner, Int) fails ParseError) {
-  for index, line in text.trim_prefix("\u{feff}").lines() {
+  for index, line in text.lines() {
     var input = scan.new(line)
     first = input.skip_to_token() else continue
     {

@@ -24,7 +24,7 @@ test "cells are put in reading order, and comments are dropped" {
     """
 }
 
-expect printed(read("")) == ""
+expect printed(read("# nothing yet\n")) == "# no sheets"
 expect printed(read("sheet S\nA2 2\nXFD1 1")) == "sheet S\nXFD1 1\nA2 2"
 expect printed(read("sheet S\nA1 -0")) == "sheet S\nA1 0"
 

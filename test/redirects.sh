@@ -93,8 +93,9 @@ refused original 'print book --cell 2> error'
 grep -q 'unknown option --cell' error
 
 # Only a regular file counts, so a device or a pipe may be both the input and a stream.
-"$PROGRAM" build /dev/null -o empty > /dev/null 2>&1
-[ -s empty ]
+code=0
+"$PROGRAM" build /dev/null -o empty > /dev/null 2>&1 || code=$?
+[ "$code" = 1 ]  # It got as far as finding that the text is empty.
 mkfifo pipe
 exec 3<> pipe
 refused original 'delete-rows pipe S 0 -o new >&3 2>&3'
