@@ -553,3 +553,35 @@ test "a comment builds a workbook with no sheets, which prints as one" with scen
     }
   })
 }
+
+const taxed = """
+  name Tax = S!E1:E3
+  name x = T!A1
+  name OLD = #REF!
+  name Rate = S!E1
+  sheet S
+  B1:B3 4
+  E1:E3 0.25
+  sheet T
+
+  """
+
+// Runs a test's commands on a machine that has the workbook taxed.rbk.
+fn with_taxed(scene: fn()) {
+  scenarios.run(main, autostart: false, files: [("taxed.txt", taxed)], () => {
+    expect run_command("build taxed.txt -o taxed.rbk") == CommandResult {}
+    scene()
+  })
+}
+
+fn mistaken(argument: Str) -> CommandResult {
+  failure(1, "{argument} has an area's name; use capitals if you mean columns")
+}
+
+test "an area's name isn't taken for a column" with scenarios {
+  with_taxed(() => {
+    expect run_command("delete-columns taxed.rbk S B:Tax -o never.rbk") == mistaken("B:Tax")
+    expect run_command("move-columns taxed.rbk S B --before Tax -o never.rbk") == mistaken("Tax")
+    expect read_file_bytes("never.rbk") is none
+  })
+}
