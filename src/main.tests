@@ -585,3 +585,76 @@ test "an area's name isn't taken for a column" with scenarios {
     expect read_file_bytes("never.rbk") is none
   })
 }
+
+// Ways to spell a column, and whether each could be meant as one of the areas in `taxed`.
+const column_spellings: List<(Text, Bool)> = [
+  ("Tax", true),
+  ("tax", true),
+  ("TAx", true),
+  ("x", true),
+  ("Old", true),
+  ("TAX", false),
+  ("X", false),
+  ("OLD", false),
+  ("ta", false),
+  ("t", false),  // This is a sheet's name.
+]
+
+test "a column is refused just when it could be meant as an area, wherever it's typed"
+    with scenarios {
+  line = each(
+    "insert-columns taxed.rbk S ? -o new",
+    "insert-columns taxed.rbk S ?:h -o new",
+    "insert-columns taxed.rbk S H:? -o new",
+    "delete-columns taxed.rbk S ? -o new",
+    "delete-columns taxed.rbk S ?:B -o new",
+    "delete-columns taxed.rbk S b:? -o new",
+    "move-columns taxed.rbk S ? --before A -o new",
+    "move-columns taxed.rbk S ?:E --before a -o new",
+    "move-columns taxed.rbk S e:? --before A -o new",
+    "move-columns taxed.rbk S b:c --before ? -o new",
+    // As columns, these are refused for another reason.
+    "insert-columns taxed.rbk Missing ? -o new",
+    "move-columns taxed.rbk S B:? --before C -o new",
+    "move-columns taxed.rbk S A:XFD --before ? -o new",
+  )
+  argument = line.words().first_where(word => word.has('?')) else panic("it has a ?")
+  with_taxed(() => {
+    for (column, is_a_name) in column_spellings {
+      write_file("new", "older")
+      outcome = run_command(line.replace("?", column))
+      written = read_file_bytes("new")
+      if is_a_name {
+        expect outcome == mistaken(argument.replace("?", column))
+        expect scenarios.read_file("new") == "older"
+      } else {
+        expect not outcome.stderr.contains("capitals")
+        expect run_command(line.replace("?", column.upper_ascii())) == outcome
+        expect read_file_bytes("new") == written
+      }
+    }
+  })
+}
+
+test "capitals mean columns, and so do small letters that name no area" with scenarios {
+  (columns, cells) = each(("B:TAX", ""), ("b:c", "C1:C3 0.25\n"))
+  with_taxed(() => {
+    expect run_command("delete-columns taxed.rbk S {columns} -o new").exit_code == 0
+    expect run_command("print new").stdout.ends_with("sheet S\n{cells}sheet T\n")
+  })
+}
+
+test "a bad command line exits with 2, even if it has an area's name" with scenarios {
+  command = each(
+    "delete-columns taxed.rbk S B:Tax",
+    "delete-columns taxed.rbk S Rate -o new",
+    "insert-columns taxed.rbk S Tax:2 -o new",
+    "delete-rows taxed.rbk S Tax -o new",
+    "move-columns taxed.rbk S Tax -o new",
+    "move-columns taxed.rbk S Tax --before 2 -o new",
+    "move-columns taxed.rbk S B --before Tax:Tax -o new",
+    "move-columns taxed.rbk S 2 --before Tax -o new",
+    "move-columns taxed.rbk S B --before Tax",
+  )
+  with_taxed(() => { expect run_command(command).exit_code == 2 })
+}
