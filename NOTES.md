@@ -31,6 +31,10 @@
   byte-order mark doesn't count as text, and a comment does.
 - A range of columns that could be meant as names, as FORMAT.md defines it, is refused with its line,
   the range as written, and the advice to use capitals.
+- `insert-columns`, `delete-columns` and `move-columns` refuse, with 1, a column that has a small
+  letter and is also an area's name, in any case. That goes for a single column, either end of a range
+  and `--before`, and for an area that's on any sheet or is `#REF!`. The message has the argument as
+  typed, and the same advice. A bad command line is reported first, and the edit's other faults after.
 - A word has no combining marks, and no digits but 0 to 9. So most Hindi and Thai words, such as
   `कीमत`, can't name an area, and need quotes to name a sheet.
 - Numbers and strings in a formula are never rewritten or listed. The offsets that an edit adjusts

@@ -66,6 +66,9 @@ still says Draft, so check those yourself. Text in cells and the names of functi
 An area's name is one word that isn't a cell, `TRUE` or `FALSE`. So `Sales2027` and `FY_2027` will do,
 but `FY2027` and `Q1` are cells, and are refused.
 
+**A command's columns are letters, and never an area.** With an area called Tax, `B:Tax` and
+`--before Tax` are refused. Capitals always mean columns, so `B:TAX` is every column from B to TAX.
+
 **Text that's cut off partway may still build,** as a workbook that lacks the rest. `build` refuses
 empty text, but it can't tell that a command before it in a pipeline stopped early. So build to a new
 file, and check that before you replace the old one:
@@ -154,7 +157,8 @@ aren't used twice.
 ## What's only tested
 - Turning a command line into an edit, which includes finding a sheet or an area by its name, and
   refusing a name that isn't UTF-8, or a `--before` that's missing, malformed or among the moved rows.
-- Refusing empty text, and a range of columns that could be meant as names, such as `Jan:Dec`.
+- Refusing empty text, and columns that could be meant as names, such as `Jan:Dec` in a formula or
+  `B:Tax` in a command.
 - Turning the list into text, and keeping that out of a workbook that's piped. Also that no cell is
   listed twice, that a block is split no more than it has to be, and that a move to where things
   already are, or a rename to the same name, writes the same file.

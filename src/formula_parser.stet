@@ -160,5 +160,5 @@ fn read_address(edit input: Scanner, host: Area, scope: Scope) -> Reference? {
 // An end that's in capitals is always a column, since that's how one is printed. So is one with a
 // $, which no name has.
 fn could_mean_an_area(end: Str, scope: Scope) -> Bool {
-  end != end.upper_ascii() and scope.names.has(words.key(end))
+  words.has_small_letter(end) and scope.names.has(words.key(end))
 }

@@ -137,13 +137,13 @@ fn run(command: Command) {
       )
     }
     :insert_rows(file, sheet, rows, output) =>
-      edit_lines(file, sheet, parse_shift(:insert, :rows, rows), required(output.out))
+      shift_lines(file, sheet, :insert, :rows, rows, output)
     :delete_rows(file, sheet, rows, output) =>
-      edit_lines(file, sheet, parse_shift(:delete, :rows, rows), required(output.out))
+      shift_lines(file, sheet, :delete, :rows, rows, output)
     :insert_columns(file, sheet, columns, output) =>
-      edit_lines(file, sheet, parse_shift(:insert, :columns, columns), required(output.out))
+      shift_lines(file, sheet, :insert, :columns, columns, output)
     :delete_columns(file, sheet, columns, output) =>
-      edit_lines(file, sheet, parse_shift(:delete, :columns, columns), required(output.out))
+      shift_lines(file, sheet, :delete, :columns, columns, output)
     :move_rows(file, sheet, rows, options) => move_lines(file, sheet, :rows, rows, options)
     :move_columns(file, sheet, columns, options) =>
       move_lines(file, sheet, :columns, columns, options)
@@ -168,8 +168,9 @@ fn required(out: cli.File?) -> Path {
   out?.path() else fail Failure { stage: :cannot_start, message: "--out is needed (see --help)" }
 }
 
-fn parse_shift(action: Action, axis: Axis, text: Str) -> Shift {
-  Shift { action, axis, lines: parse_lines(axis, text) }
+fn shift_lines(file: cli.File, sheet: Str, action: Action, axis: Axis, text: Str, output: Output) {
+  shift = Shift { action, axis, lines: parse_lines(axis, text) }
+  edit_lines(file, sheet, shift, [text], required(output.out))
 }
 
 fn parse_lines(axis: Axis, text: Str) -> Interval {
@@ -192,15 +193,20 @@ fn move_lines(file: cli.File, sheet: Str, axis: Axis, text: Str, options: MoveOp
   }
 
   out = required(options.out)
+  typed: [Str] = [text, label]
   if lines.has(before) {
+    // In `B:Tax --before F`, the mistake may be the name.
+    if typed.any(words.has_small_letter) { refuse_area_names(load(file), typed) }
     fail Failure { stage: :refused, message: "--before is a {axis.noun} that's being moved" }
   }
 
-  edit_lines(file, sheet, Shift { action: :move(before), axis, lines }, out)
+  edit_lines(file, sheet, Shift { action: :move(before), axis, lines }, typed, out)
 }
 
-fn edit_lines(file: cli.File, sheet: Str, shift: Shift, out: Path) {
+// `typed` has the arguments that the shift was read from.
+fn edit_lines(file: cli.File, sheet: Str, shift: Shift, typed: [Str], out: Path) {
   edit_file(file, out, book => {
+    refuse_area_names(book, typed)
     restructure.edit_lines(book, LineEdit {
       sheet: find_sheet(book, sheet),
       shift,
@@ -208,6 +214,17 @@ fn edit_lines(file: cli.File, sheet: Str, shift: Shift, out: Path) {
       fail Failure { stage: :refused, message: "this would push cells of {e.block} off the sheet" }
     }
   })
+}
+
+// As in a formula, a column that's in capitals is always a column. A row has no letters.
+fn refuse_area_names(book: Workbook, typed: [Str]) {
+  for argument in typed {
+    if argument.split(':')
+        .any(end => words.has_small_letter(end) and book.find_area(end) is not none) {
+      message = "{argument} has an area's name; use capitals if you mean columns"
+      fail Failure { stage: :refused, message }
+    }
+  }
 }
 
 fn insert_sheet(book: Workbook, name: Str, before: Text?) -> Outcome {

@@ -10,6 +10,9 @@ pub fn is_word(text: Str) -> Bool {
   text.chars.first() is some(c) and starts_word(c) and text.chars.all(each => continues_word(each))
 }
 
+// Only a to z count, as in a column's label.
+pub fn has_small_letter(text: Str) -> Bool { text != text.upper_ascii() }
+
 // Returns an empty text if no word comes next.
 pub fn read_word(edit input: Scanner) -> Text {
   if input.peek() is some(c) and starts_word(c) {
