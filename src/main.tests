@@ -658,3 +658,20 @@ test "a bad command line exits with 2, even if it has an area's name" with scena
   )
   with_taxed(() => { expect run_command(command).exit_code == 2 })
 }
+
+test "what an interrupted save left behind isn't deleted by being an input" with scenarios {
+  hidden = ".new.2138d5192571b731.saving~"
+  (original, command) =
+    each(("orders.rbk", "delete-sheet {hidden} Setup"), ("orders.txt", "build {hidden}"))
+  with_orders(() => {
+    contents = read_file_bytes(original) else panic("it's there")
+    write_file(hidden, contents)
+    outcome = run_command("{command} -o new")
+    expect read_file_bytes(hidden) == contents
+    expect outcome == failure(
+      2,
+      "the input is named like an unfinished save, which a save may delete; rename it first",
+    )
+    expect read_file_bytes("new") is none
+  })
+}
