@@ -16,8 +16,9 @@
    is listed just when one of its references covers different cells than it did.
 5. A printed formula means what the stored one does, so printing and building again changes nothing,
    whatever the areas are called, and even if there are no sheets.
-6. I lose only the cells that I asked to delete. My input file is never changed, even if I append a
-   command's output or errors to it. The output is written whole or not at all.
+6. I lose only the cells that I asked to delete. My input file is never changed or removed, even if I
+   append a command's output or errors to it. The output is written whole or not at all, and a refused
+   command leaves an existing one as it was.
 7. A damaged workbook is refused, and is never read as some other workbook.
 8. A move loses no cell and makes no `#REF!`.
 9. If a move lists nothing, moving back gives every cell and named area what it had.
@@ -88,6 +89,9 @@
   unknown command or option, too few or too many operands, an option with no value, or a file's name
   that's empty or looks like an option. So is `--help`. One that only lacks `-o`, or whose
   `--before` is missing or isn't a row or column, isn't.
+- Every command but `print` refuses, with 2, an input that's named like a save's hidden file, such as
+  `.new.2138d5192571b731.saving~`, whatever the output is, and says to rename it first. That's the name
+  as typed, or the one that a symbolic link or `/dev/stdin` leads to. A hard link goes by its own name.
 - If the output is standard output, as with `-o /dev/stdout`, the losses are listed on standard
   error. If it's both of those, the edit is refused, unless it's a terminal or `/dev/null`.
 - A string that nothing uses any more is left out of the new file.

@@ -95,6 +95,10 @@ edit was refused, with 2 for a bad command line or a file that can't be read, an
 lost. It also exits with 2 if its output or errors are sent to its input, as by `>> orders.rbk`. That
 isn't checked for `--help`, or for a command line that can't be parsed.
 
+An interrupted save to `new` can leave a hidden file such as `.new.2138d5192571b731.saving~`, which the
+next save to `new` deletes. `print` reads one, but every other command refuses it with 2, so rename it
+first. Don't pipe it in with `cat`, since a pipe doesn't say where its contents came from.
+
 ## What's proved
 The rules for edits and printing are proved for every workbook in memory. Reading your file, saving
 the result and wording the list are only tested, and so is that a command never crashes.
@@ -145,6 +149,8 @@ the result and wording the list are only tested, and so is that a command never 
 - No command starts until it has checked that neither standard output nor standard error is its
   input, and nothing is saved until `-o` has passed the same check. That these checks know the input
   by any path or link is only tested.
+- Nothing is saved until a check has found that the input isn't a save's hidden file. That it looks at
+  the right argument, and knows such a file by its name or through a link, is only tested.
 - An edit's losses are only listed once the new workbook is saved.
 
 ## What's checked each time that a file is read

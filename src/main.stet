@@ -1,5 +1,6 @@
 // The command line. This is the only module that touches files or prints.
 import cli
+import file_trees
 import io
 import system
 import ./file_reader
@@ -123,7 +124,33 @@ fn is_sent_to(stream: Stream, file: cli.File) -> Bool {
   }
 }
 
+// A save first writes a hidden file, and deletes one that an interrupted save left under that name.
+fn is_unfinished_save(file: cli.File) -> Bool {
+  {
+    stat = io.stat_no_follow(file.path()) else return false
+    has_unfinished_name(file.text())
+      or (stat.kind is :link and has_unfinished_name(io.real_path(file.path())))
+  } catch io.Error(e) {
+    if e.reason is :missing { return false }  // /dev/stdin may lead to a pipe, which has no name.
+    fail Failure { stage: :cannot_start, message: e.unquoted() }
+  }
+}
+
+// std also counts the names that it gives to unfinished folders, which rebook never saves.
+fn has_unfinished_name(path: Str) -> Bool {
+  name = path.cut_last('/').1 else path
+  file_trees.is_unfinished(name) and name.lower_ascii().ends_with(".saving~")
+}
+
 fn run(command: Command) {
+  // Nothing is saved until the input has been found not to be a file that a save may delete.
+  claim before io.save(_, _, _) { is_unfinished_save(command.input()) returned false }
+
+  if command is not :print(_, _) and is_unfinished_save(command.input()) {
+    message = "the input is named like an unfinished save, which a save may delete; rename it first"
+    fail Failure { stage: :cannot_start, message }
+  }
+
   match command {
     :build(text, output) => {
       out = required(output.out)
