@@ -266,6 +266,45 @@ test "a range that's pushed partly off the sheet isn't listed, but one that's pa
   })
 }
 
+const long_ranges = """
+  name Tax = S!E1:E3
+  name Tail = S!A2:A1048576
+  sheet S
+  A2:A4 1
+  B1:B3 =SUM(A1:A98)
+  C1 =SUM(Tail)+SUM(A$200:A2)
+  C2 =SUM(A2:A1048576)+SUM(A100:A200)
+  E1:E3 0.25
+  """
+
+test "new lines that reach the sheet's edge don't cut a range short" with scenarios {
+  with_orders(() => {
+    write_file("long.txt", long_ranges)
+    expect run_command("build long.txt -o long") == CommandResult {}
+    expect run_command("insert-rows long S 100:1048576 -o rows") == CommandResult {
+      stdout: "S!C2 lost cells of A100:A200, now =SUM(A2:A1048576)+SUM(#REF!)\n",
+    }
+
+    expect run_command("print rows").stdout == """
+      name Tax = S!$E$1:$E$3
+      name Tail = S!$A$2:$A$1048576
+      sheet S
+      B1:B2 =SUM(A1:A98)
+      C1 =SUM(Tail)+SUM(A$1048576:A2)
+      E1:E3 0.25
+      A2:A4 1
+      C2 =SUM(A2:A1048576)+SUM(#REF!)
+      B3 =SUM(A3:A1048576)
+
+      """
+
+    write_file("wide.txt", "sheet S\nB2 =SUM(E2:XFD2)\n")
+    expect run_command("build wide.txt -o wide") == CommandResult {}
+    expect run_command("insert-columns wide S H:XFD -o columns") == CommandResult {}
+    expect read_file_bytes("columns") == read_file_bytes("wide")
+  })
+}
+
 const budget = """
   name Travel = Costs!D2:D4
   name Office = Costs!D6:D8
