@@ -151,6 +151,42 @@ pub proof fn ends_on_its_own_cells(change: LineEdit, target: Reference, host: Ho
   }
 }
 
+// An insertion never makes a reference smaller, unless it then ends at the sheet's edge or is gone.
+pub proof fn an_insertion_shrinks_nothing(change: LineEdit, target: Reference, host: Host) {
+  require change.shift.action is :insert, change.applies_to(target, host)
+
+  spec axis = change.shift.axis
+  claim if target.along(axis) is some(was)
+      and change.follow(target, host) is some(after)
+      and after.along(axis) is some(now)
+      and change.moved(host.sheet, host.line) is some(new_host) {
+    (first, last) = ends(was, host.line)
+    (new_first, new_last) = ends(now, new_host)
+    new_last - new_first >= last - first or new_last == axis.size
+  }
+}
+
+// An insertion pushes some of the reference's lines off the sheet.
+spec fn is_pushed_off(change: LineEdit, target: Reference, host: Host) -> Bool {
+  axis = change.shift.axis
+  change.shift.action is :insert and any line: Line {
+    line <= axis.size
+      and covers(target, axis, host.line, line)
+      and change.moved(target.sheet else host.sheet, line) is none
+  }
+}
+
+// What's left of such a reference ends at the sheet's edge, even if the new lines reach that edge.
+pub proof fn ends_at_the_edge_if_pushed_off(change: LineEdit, target: Reference, host: Host) {
+  require change.applies_to(target, host), is_pushed_off(change, target, host)
+
+  claim if change.follow(target, host) is some(after)
+      and after.along(change.shift.axis) is some(span)
+      and change.moved(host.sheet, host.line) is some(new_host) {
+    ends(span, new_host).1 == change.shift.axis.size
+  }
+}
+
 // A reference that has ends along the edit's axis counts as a loss just when a line of it is
 // deleted, or every line of it is pushed off the sheet.
 pub proof fn loses_what_is_gone(change: LineEdit, target: Reference, host: Host) {

@@ -186,7 +186,8 @@ fn Trial.new_line(self, sheet: Int, line: Int) -> Int? {
 }
 
 // Returns the smallest range that has all the cells that survive, and whether that's a loss. It
-// isn't if an insertion pushed off only some. If a move parts them, the moved ones don't count.
+// isn't if an insertion pushed off only some, and the range then runs to the sheet's edge. If a
+// move parts them, the moved ones don't count.
 fn Trial.new_range(self, range: Range, home: Int) -> (Range?, Effect?) {
   sheet = range.sheet else home
   [one, other] = range.ends[@axis]
@@ -195,6 +196,7 @@ fn Trial.new_range(self, range: Range, home: Int) -> (Range?, Effect?) {
   lines = List.filled_by((one.line - other.line).abs() + 1, at => min(one.line, other.line) + at)
   var kept = lines.filter_map(line => @new_line(sheet, line)).sorted()
   if kept.is_empty() { return (none, :lost) }
+  if kept.size < lines.size and @kind is :insert { kept.push(window) }
 
   var effect: Effect? = if kept.size < lines.size and @kind is :delete { :lost } else { none }
   if @kind is :move(_) and kept[kept.size - 1] - kept[0] + 1 > kept.size {
