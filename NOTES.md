@@ -24,6 +24,8 @@
 9. If a move lists nothing, moving back gives every cell and named area what it had.
 10. A rename changes only the one name. Every formula and named area refers to the cells that it did.
 11. Renaming back gives the workbook that I started with.
+12. An insertion never makes a range or a named area smaller, unless it ends at the sheet's edge or
+    becomes `#REF!`.
 
 ## Other rules
 - A sheet has 1,048,576 rows and the columns A to XFD.
@@ -47,9 +49,9 @@
 - The parts of one block are joined again if they touch and agree, even in a new order. Separate
   blocks never are, so a block that a move split stays split when it's moved back.
 - An insertion that would push a stored cell off the sheet is refused.
-- A range or a named area that an insertion pushes partly off the sheet ends at the sheet's edge, and
-  has lost nothing. One that's pushed off whole becomes `#REF!`. A formula with both kinds is listed
-  for the second alone.
+- A range or a named area that an insertion pushes partly off the sheet ends at the sheet's edge,
+  even if the new lines reach that edge, and has lost nothing. One that's pushed off whole becomes
+  `#REF!`. A formula with both kinds is listed for the second alone.
 - `A:A` stays as it is when rows change, and is listed when some are deleted. `1:1` is the same for
   columns.
 - A range that's down to one cell prints as that cell, if both its ends have the same `$` signs. A

@@ -20,7 +20,7 @@ them. It never calculates a value. FORMAT.md describes the text and the binary f
 
 The block C2:C4 still shares one formula, and D2:D4 was split. An edit lists each formula and named
 area that lost cells, and gives what it lost by the address that it had before the edit. A range
-that an insertion pushes only partly off the sheet isn't listed.
+that an insertion pushes only partly off the sheet ends at the sheet's edge, and isn't listed.
 
 **Numbers and strings in a formula are never rewritten or listed.** So the cell meant by
 `INDIRECT("A5")` or `OFFSET(A1,4,0)` isn't followed, and nor is a lookup's column number, such as the
@@ -106,6 +106,8 @@ the result and wording the list are only tested, and so is that a command never 
 **Row and column edits** (src/following.stet, src/move_rules.stet and src/edit_rules.stet)
 - A reference or a named area keeps all of its cells that survive, and gains only new, empty ones,
   unless a move tears it. If all its cells are gone, it becomes `#REF!`.
+- An insertion never makes it smaller, unless it ends at the sheet's edge or becomes `#REF!`. If it's
+  pushed partly off the sheet, it ends at that edge.
 - It keeps its sheet, its `$` signs and the order of its ends. A row edit never changes its columns,
   so `A:A` stays as it is, and a column edit never changes its rows.
 - The new workbook has every cell that survives, in its new place, and no other. Each has its old

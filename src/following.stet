@@ -123,7 +123,9 @@ pub proof fn covers_the_same_cells(change: LineEdit, target: Reference, host: Ho
 }
 
 // Each end of a reference that's left is on a line that it covered before. So a reference whose
-// cells are all gone can't be left pointing anywhere, and a range doesn't grow at its edges.
+// cells are all gone can't be left pointing anywhere, and a range doesn't grow at its edges. The
+// one exception is an end that's pushed off by new lines that reach the sheet's edge, and stops
+// there.
 pub proof fn ends_on_its_own_cells(change: LineEdit, target: Reference, host: Host) {
   require change.applies_to(target, host)
 
@@ -133,13 +135,21 @@ pub proof fn ends_on_its_own_cells(change: LineEdit, target: Reference, host: Ho
       and after.along(axis) is some(span)
       and change.moved(host.sheet, host.line) is some(new_host) {
     every end in [span.first, span.last] {
-      any line: Line {
-        line <= axis.size
-          and covers(target, axis, host.line, line)
-          and change.moved(sheet, line) is some(new_line)
-          and new_line == meant(end, new_host)
-      }
+      (is_pushed_off(change, target, host)
+          and change.shift.lines.last == axis.size
+          and ends(span, new_host).0 < meant(end, new_host) == axis.size)
+        or any line: Line {
+          line <= axis.size
+            and covers(target, axis, host.line, line)
+            and change.moved(sheet, line) is some(new_line)
+            and new_line == meant(end, new_host)
+        }
     }
+  }
+
+  // Otherwise an insertion brings one of the old lines to the edge.
+  if change.shift.action is :insert and change.shift.lines.last < axis.size {
+    prove change.shift.moved(axis.size - change.shift.lines.size()) == axis.size
   }
 
   // A move that reorders a range may have brought another of its lines to each end.

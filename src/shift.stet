@@ -98,12 +98,13 @@ pub fn Shift.draws_in(self, end: Line, other_end: Line) -> Bool {
 }
 
 // Returns where one end of a range goes, or none if the whole range is gone. An end that draws in
-// goes to the nearest line of the range that's left.
+// goes to the nearest line of the range that's left, or to the sheet's edge if it was pushed off.
 pub fn Shift.moved_end(self, end: Line, other_end: Line) -> Line? {
   require end <= @axis.size, other_end <= @axis.size
 
   if @stays_within(Interval.between(end, other_end)) { return end }
   if not @draws_in(end, other_end) { return @moved(end) }
+  if @action is :insert { return @axis.size }
   taken = @taken()
   @moved(if other_end < taken.first { taken.first - 1 } else { taken.last + 1 })
 }

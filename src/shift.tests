@@ -11,6 +11,12 @@ test "an insertion moves the lines from its place on, and pushes the last ones o
   expect shift.moved_end(max_rows, 1) == max_rows
 }
 
+test "an end that's pushed off stops at the edge, even if that's a new line" {
+  shift = rows(:insert, each(100, max_rows), max_rows)
+  expect shift.moved_end(max_rows, 2) == max_rows and shift.moved_end(2, max_rows) == 2
+  expect shift.moved_end(99, 2) == 99
+}
+
 test "a deletion closes up, and a range's end draws in from either side" {
   shift = rows(:delete, 3, 4)
   expect shift.moved(2) == 2 and shift.moved(3) is none and shift.moved(5) == 3
