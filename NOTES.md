@@ -1,11 +1,5 @@
 # Notes
 
-## Open questions about the spec
-- Should an area be able to take a name such as `Q1`, `FY2027` or `TRUE`? The ticket for renames says
-  "any one word", but a formula that printed `FY2027` would mean the cell, which breaks rule 5, and no
-  command would open the new file. So `rename-area` refuses, with 1, a word that's a cell, `TRUE` or
-  `FALSE` in any case, as `build` does. Allowing them would take a way to quote an area's name.
-
 ## Rules that must always hold
 1. A reference follows its cell. If the cell is deleted, it shows `#REF!`, and never another cell.
 2. A range or a named area keeps all of its cells that survive, and gains only new, empty ones.
@@ -38,6 +32,7 @@
   letter and is also an area's name, in any case. That goes for a single column, either end of a range
   and `--before`, and for an area that's on any sheet or is `#REF!`. The message has the argument as
   typed, and the same advice. A bad command line is reported first, and the edit's other faults after.
+- An area can't be called a cell, `TRUE` or `FALSE`, in any case, and its name is never quoted.
 - A word has no combining marks, and no digits but 0 to 9. So most Hindi and Thai words, such as
   `कीमत`, can't name an area, and need quotes to name a sheet.
 - Numbers and strings in a formula are never rewritten or listed. The offsets that an edit adjusts
