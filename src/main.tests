@@ -17,10 +17,13 @@ const orders = """
 
   """
 
-// Runs a test's commands on a machine that has orders.txt, and its workbook in orders.rbk.
-fn with_orders(scene: fn()) {
-  scenarios.run(main, autostart: false, files: [("orders.txt", orders)], () => {
-    expect run_command("build orders.txt -o orders.rbk") == CommandResult {}
+// Runs a test's commands on a machine that has no files.
+fn with_no_files(scene: fn()) { scenarios.run(main, autostart: false, scene) }
+
+// Runs them on a machine that has `text` in book.txt, and its workbook in book.rbk.
+fn with_book(text: Str, scene: fn()) {
+  scenarios.run(main, autostart: false, files: [("book.txt", text)], () => {
+    expect run_command("build book.txt -o book.rbk") == CommandResult {}
     scene()
   })
 }
@@ -30,141 +33,141 @@ fn failure(exit_code: u8, message: Str) -> CommandResult {
 }
 
 test "a workbook prints as it was written" with scenarios {
-  with_orders(() => {
-    expect run_command("print orders.rbk") == CommandResult { stdout: orders }
-    expect run_command("print orders.rbk --cells").stdout.contains("\nC4 =B4*(1+Rate)\n")
+  with_book(orders, () => {
+    expect run_command("print book.rbk") == CommandResult { stdout: orders }
+    expect run_command("print book.rbk --cells").stdout.contains("\nC4 =B4*(1+Rate)\n")
   })
 }
 
 test "bad input is reported, and nothing is written" with scenarios {
-  with_orders(() => {
+  with_book(orders, () => {
     write_file("bad.txt", "sheet S\nA1 =(1")
     expect run_command("build bad.txt -o new") == failure(1, "bad.txt:2:7: expected )")
-    expect run_command("build orders.rbk -o new") == failure(1, "orders.rbk: it isn't UTF-8 text")
-    expect run_command("print orders.txt") == failure(1, "orders.txt: it isn't a workbook")
+    expect run_command("build book.rbk -o new") == failure(1, "book.rbk: it isn't UTF-8 text")
+    expect run_command("print book.txt") == failure(1, "book.txt: it isn't a workbook")
     expect run_command("build nothing -o new") == failure(2, "nothing: no such file or folder")
-    expect run_command("build orders.txt").exit_code == 2
+    expect run_command("build book.txt").exit_code == 2
     expect read_file_bytes("new") is none
-    expect run_command("build orders.txt -o no/new") == failure(3, "no/new: no such file or folder")
+    expect run_command("build book.txt -o no/new") == failure(3, "no/new: no such file or folder")
   })
 }
 
 test "every command that writes a workbook needs --out" with scenarios {
   command = each(
-    "build orders.txt",
-    "insert-rows orders.rbk Orders 1",
-    "insert-sheet orders.rbk New",
-    "delete-sheet orders.rbk Setup",
-    "move-rows orders.rbk Orders 2 --before 2",
-    "move-sheet orders.rbk Setup --before Setup",
-    "rename-sheet orders.rbk Setup Orders",
-    "rename-area orders.rbk Rate 2",
+    "build book.txt",
+    "insert-rows book.rbk Orders 1",
+    "insert-sheet book.rbk New",
+    "delete-sheet book.rbk Setup",
+    "move-rows book.rbk Orders 2 --before 2",
+    "move-sheet book.rbk Setup --before Setup",
+    "rename-sheet book.rbk Setup Orders",
+    "rename-area book.rbk Rate 2",
   )
-  with_orders(() => {
+  with_book(orders, () => {
     expect run_command(command) == failure(2, "--out is needed (see --help)")
   })
 }
 
 test "the input can't be the output" with scenarios {
-  with_orders(() => {
-    expect run_command("build orders.txt -o ./orders.txt")
+  with_book(orders, () => {
+    expect run_command("build book.txt -o ./book.txt")
       == failure(2, "--out is the input, which is never changed")
-    expect scenarios.read_file("orders.txt") == orders
+    expect scenarios.read_file("book.txt") == orders
   })
 }
 
 test "no edit writes over its input" with scenarios {
   command = each(
-    "insert-rows orders.rbk Orders 1",
-    "delete-columns orders.rbk Orders B",
-    "insert-sheet orders.rbk New",
-    "delete-sheet orders.rbk Setup",
-    "move-columns orders.rbk Orders B --before A",
-    "move-sheet orders.rbk Orders",
-    "rename-sheet orders.rbk Setup Setup",
-    "rename-area orders.rbk Rate Tax",
+    "insert-rows book.rbk Orders 1",
+    "delete-columns book.rbk Orders B",
+    "insert-sheet book.rbk New",
+    "delete-sheet book.rbk Setup",
+    "move-columns book.rbk Orders B --before A",
+    "move-sheet book.rbk Orders",
+    "rename-sheet book.rbk Setup Setup",
+    "rename-area book.rbk Rate Tax",
   )
-  with_orders(() => {
-    before = read_file_bytes("orders.rbk")
-    expect run_command("{command} -o ./orders.rbk")
+  with_book(orders, () => {
+    before = read_file_bytes("book.rbk")
+    expect run_command("{command} -o ./book.rbk")
       == failure(2, "--out is the input, which is never changed")
-    expect read_file_bytes("orders.rbk") == before
+    expect read_file_bytes("book.rbk") == before
   })
 }
 
 test "nothing is listed if the new workbook can't be saved" with scenarios {
-  with_orders(() => {
-    expect run_command("delete-sheet orders.rbk Setup -o no/new")
+  with_book(orders, () => {
+    expect run_command("delete-sheet book.rbk Setup -o no/new")
       == failure(3, "no/new: no such file or folder")
   })
 }
 
 test "a damaged workbook isn't edited" with scenarios {
-  with_orders(() => {
-    var file = read_file_bytes("orders.rbk") else panic("it was built")
+  with_book(orders, () => {
+    var file = read_file_bytes("book.rbk") else panic("it was built")
     file[file.size / 2] ^= 1
-    write_file("orders.rbk", file)
-    expect run_command("delete-rows orders.rbk Orders 3 -o new")
-      == failure(1, "orders.rbk: it's damaged: its checksum is wrong")
+    write_file("book.rbk", file)
+    expect run_command("delete-rows book.rbk Orders 3 -o new")
+      == failure(1, "book.rbk: it's damaged: its checksum is wrong")
     expect read_file_bytes("new") is none
   })
 }
 
 test "whatever fails, a build is written whole or not at all" with scenarios {
-  with_orders(() => check_all_or_nothing("build orders.txt -o new", reads: ["print new"]))
+  with_book(orders, () => check_all_or_nothing("build book.txt -o new", reads: ["print new"]))
 }
 
 test "deleting a row writes a new file, lists the losses and leaves the input alone"
     with scenarios {
-  with_orders(() => {
-    before = read_file_bytes("orders.rbk")
-    expect run_command("delete-rows orders.rbk orders 3 -o new") == CommandResult {
+  with_book(orders, () => {
+    before = read_file_bytes("book.rbk")
+    expect run_command("delete-rows book.rbk orders 3 -o new") == CommandResult {
       stdout: "Orders!C4 (moved from C5) lost cells of C2:C4, now =SUM(C2:C3)\n",
     }
 
     expect run_command("print new").stdout.contains("B2 4\nC2:C3 =B2*(1+Rate)\nB3 10\n")
-    expect run_command("delete-rows orders.rbk Orders 3 -o orders.rbk").exit_code == 2
-    expect read_file_bytes("orders.rbk") == before
+    expect run_command("delete-rows book.rbk Orders 3 -o book.rbk").exit_code == 2
+    expect read_file_bytes("book.rbk") == before
   })
 }
 
 test "deleting what was just inserted gives back the same file" with scenarios {
   (lines, range) = each(("rows", "1:2"), ("columns", "B:D"))
   sheet = each("Orders", "Setup")
-  with_orders(() => {
-    expect run_command("insert-{lines} orders.rbk {sheet} {range} -o wider") == CommandResult {}
-    expect read_file_bytes("wider") != read_file_bytes("orders.rbk")
+  with_book(orders, () => {
+    expect run_command("insert-{lines} book.rbk {sheet} {range} -o wider") == CommandResult {}
+    expect read_file_bytes("wider") != read_file_bytes("book.rbk")
     expect run_command("delete-{lines} wider {sheet} {range} -o back") == CommandResult {}
-    expect read_file_bytes("back") == read_file_bytes("orders.rbk")
+    expect read_file_bytes("back") == read_file_bytes("book.rbk")
   })
 }
 
 test "an edit that can't be made is refused, and nothing is written" with scenarios {
-  with_orders(() => {
-    expect run_command("delete-rows orders.rbk Sales 1 -o new")
+  with_book(orders, () => {
+    expect run_command("delete-rows book.rbk Sales 1 -o new")
       == failure(1, "there's no sheet named Sales")
-    expect run_command("insert-columns orders.rbk Setup A:XFC -o new")
+    expect run_command("insert-columns book.rbk Setup A:XFC -o new")
       == failure(1, "this would push cells of B1 off the sheet")
-    expect run_command("delete-rows orders.rbk Setup 0 -o new")
+    expect run_command("delete-rows book.rbk Setup 0 -o new")
       == failure(2, "expected a row or a range of them, within 1:1048576")
-    expect run_command("delete-columns orders.rbk Setup 2 -o new")
+    expect run_command("delete-columns book.rbk Setup 2 -o new")
       == failure(2, "expected a column or a range of them, within A:XFD")
     expect read_file_bytes("new") is none
   })
 }
 
 test "whatever fails, an edit replaces an older output whole or not at all" with scenarios {
-  with_orders(() => {
-    expect run_command("build orders.txt -o new") == CommandResult {}
-    check_all_or_nothing("delete-rows orders.rbk Orders 3 -o new", reads: [
-      "print new", "print orders.rbk",
+  with_book(orders, () => {
+    expect run_command("build book.txt -o new") == CommandResult {}
+    check_all_or_nothing("delete-rows book.rbk Orders 3 -o new", reads: [
+      "print new", "print book.rbk",
     ])
   })
 }
 
 test "sheets are inserted and deleted" with scenarios {
-  with_orders(() => {
-    expect run_command("insert-sheet orders.rbk 2027 --before Setup -o a") == CommandResult {}
+  with_book(orders, () => {
+    expect run_command("insert-sheet book.rbk 2027 --before Setup -o a") == CommandResult {}
     expect run_command("insert-sheet a Last -o b") == CommandResult {}
     expect run_command("print b").stdout
       == orders.replace("sheet Setup", "sheet '2027'\nsheet Setup") + "sheet Last\n"
@@ -180,50 +183,50 @@ test "sheets are inserted and deleted" with scenarios {
 
 test "a sheet is moved before another, or last, and moving it back gives the same file"
     with scenarios {
-  with_orders(() => {
-    expect run_command("move-sheet orders.rbk setup --before ORDERS -o a") == CommandResult {}
+  with_book(orders, () => {
+    expect run_command("move-sheet book.rbk setup --before ORDERS -o a") == CommandResult {}
     expect run_command("print a").stdout.lines().filter(line => line.starts_with("sheet"))
       == ["sheet Setup", "sheet Orders"]
     expect run_command("move-sheet a Setup -o b") == CommandResult {}
-    expect read_file_bytes("b") == read_file_bytes("orders.rbk")
+    expect read_file_bytes("b") == read_file_bytes("book.rbk")
   })
 }
 
 test "a move to where things already are writes the same workbook" with scenarios {
   command = each(
-    "move-rows orders.rbk Orders 1:3 --before 4",
-    "move-columns orders.rbk Orders B --before C",
-    "move-sheet orders.rbk Setup",
-    "move-sheet orders.rbk Orders --before Setup",
+    "move-rows book.rbk Orders 1:3 --before 4",
+    "move-columns book.rbk Orders B --before C",
+    "move-sheet book.rbk Setup",
+    "move-sheet book.rbk Orders --before Setup",
   )
-  with_orders(() => {
+  with_book(orders, () => {
     expect run_command("{command} -o new") == CommandResult {}
-    expect read_file_bytes("new") == read_file_bytes("orders.rbk")
+    expect read_file_bytes("new") == read_file_bytes("book.rbk")
   })
 }
 
 test "a sheet isn't moved before itself, or if either name is unknown" with scenarios {
-  with_orders(() => {
-    expect run_command("move-sheet orders.rbk Setup --before SETUP -o new")
+  with_book(orders, () => {
+    expect run_command("move-sheet book.rbk Setup --before SETUP -o new")
       == failure(1, "--before is the sheet that's being moved")
-    expect run_command("move-sheet orders.rbk Setup --before Sales -o new")
+    expect run_command("move-sheet book.rbk Setup --before Sales -o new")
       == failure(1, "there's no sheet named Sales")
-    expect run_command("move-sheet orders.rbk Sales -o new")
+    expect run_command("move-sheet book.rbk Sales -o new")
       == failure(1, "there's no sheet named Sales")
     expect read_file_bytes("new") is none
   })
 }
 
 test "a sheet isn't deleted by a name that has an extra space" with scenarios {
-  with_orders(() => {
-    expect run_command("delete-sheet orders.rbk 'Setup ' -o new")
+  with_book(orders, () => {
+    expect run_command("delete-sheet book.rbk 'Setup ' -o new")
       == failure(1, "there's no sheet named 'Setup '")
     expect read_file_bytes("new") is none
   })
 }
 
 test "two names with a colon between them aren't built as columns" with scenarios {
-  with_orders(() => {
+  with_no_files(() => {
     write_file("year.txt", "name Jan = S!B1\nname Dec = S!M1\nsheet S\nB1:M1 5\nA2 =SUM(Jan:Dec)\n")
     write_file("late.txt", "sheet S\nA2 =SUM(S!$B:tax)\nname TAX = S!M1\n")
     advice = "has an area's name at one end; use capitals if you mean columns"
@@ -247,10 +250,8 @@ const at_the_edge = """
 
 test "a range that's pushed partly off the sheet isn't listed, but one that's partly deleted is"
     with scenarios {
-  with_orders(() => {
-    write_file("edge.txt", at_the_edge)
-    expect run_command("build edge.txt -o edge") == CommandResult {}
-    expect run_command("insert-rows edge S 10:11 -o rows") == CommandResult {
+  with_book(at_the_edge, () => {
+    expect run_command("insert-rows book.rbk S 10:11 -o rows") == CommandResult {
       stdout: """
         name Last lost cells of S!$A$1048576, now #REF!
         S!C3 lost cells of B1048576, now =SUM(A2:A1048576)+#REF!
@@ -260,7 +261,7 @@ test "a range that's pushed partly off the sheet isn't listed, but one that's pa
         """,
     }
 
-    expect run_command("insert-columns edge S B -o columns") == CommandResult {}
+    expect run_command("insert-columns book.rbk S B -o columns") == CommandResult {}
     expect run_command("delete-columns columns S XFD -o fewer")
       == CommandResult { stdout: "S!D5 lost cells of F1:XFD1, now =SUM(F1:XFC1)\n" }
   })
@@ -278,10 +279,8 @@ const long_ranges = """
   """
 
 test "new lines that reach the sheet's edge don't cut a range short" with scenarios {
-  with_orders(() => {
-    write_file("long.txt", long_ranges)
-    expect run_command("build long.txt -o long") == CommandResult {}
-    expect run_command("insert-rows long S 100:1048576 -o rows") == CommandResult {
+  with_book(long_ranges, () => {
+    expect run_command("insert-rows book.rbk S 100:1048576 -o rows") == CommandResult {
       stdout: "S!C2 lost cells of A100:A200, now =SUM(A2:A1048576)+SUM(#REF!)\n",
     }
 
@@ -329,17 +328,9 @@ const budget = """
 
   """
 
-// Runs a test's commands on a machine that has the workbook budget.rbk.
-fn with_budget(scene: fn()) {
-  scenarios.run(main, autostart: false, files: [("budget.txt", budget)], () => {
-    expect run_command("build budget.txt -o budget.rbk") == CommandResult {}
-    scene()
-  })
-}
-
 test "moving the first item of a list to its end keeps its total whole" with scenarios {
-  with_budget(() => {
-    expect run_command("move-rows budget.rbk Costs 2 --before 5 -o sorted.rbk") == CommandResult {}
+  with_book(budget, () => {
+    expect run_command("move-rows book.rbk Costs 2 --before 5 -o sorted.rbk") == CommandResult {}
     expect run_command("print sorted.rbk") == CommandResult {
       stdout: """
         name Travel = Costs!$D$2:$D$4
@@ -369,13 +360,13 @@ test "moving the first item of a list to its end keeps its total whole" with sce
 
     expect run_command("move-rows sorted.rbk Costs 4 --before 2 -o back") == CommandResult {}
     expect run_command("print back --cells").stdout.lines().sorted()
-      == run_command("print budget.rbk --cells").stdout.lines().sorted()
+      == run_command("print book.rbk --cells").stdout.lines().sorted()
   })
 }
 
 test "rows, columns and a sheet are moved in turn, and what's torn is listed" with scenarios {
-  with_budget(() => {
-    expect run_command("move-rows budget.rbk Costs 4 --before 8 -o rows.rbk") == CommandResult {
+  with_book(budget, () => {
+    expect run_command("move-rows book.rbk Costs 4 --before 8 -o rows.rbk") == CommandResult {
       stdout: """
         name Travel lost cells of Costs!$D$2:$D$4, now Costs!$D$2:$D$3
         name Office gained cells in Costs!$D$6:$D$8, now Costs!$D$5:$D$8
@@ -429,31 +420,31 @@ test "rows, columns and a sheet are moved in turn, and what's torn is listed" wi
 }
 
 test "lines aren't moved before one of themselves, or on an unknown sheet" with scenarios {
-  with_budget(() => {
+  with_book(budget, () => {
     for before in 2..=4 {
-      expect run_command("move-rows budget.rbk Costs 2:4 --before {before} -o never.rbk")
+      expect run_command("move-rows book.rbk Costs 2:4 --before {before} -o never.rbk")
         == failure(1, "--before is a row that's being moved")
     }
 
-    expect run_command("move-columns budget.rbk Costs C:B --before b -o never.rbk")
+    expect run_command("move-columns book.rbk Costs C:B --before b -o never.rbk")
       == failure(1, "--before is a column that's being moved")
-    expect run_command("move-rows budget.rbk Sales 2 --before 9 -o never.rbk")
+    expect run_command("move-rows book.rbk Sales 2 --before 9 -o never.rbk")
       == failure(1, "there's no sheet named Sales")
     expect read_file_bytes("never.rbk") is none
   })
 }
 
 test "a move needs --before to be one row or column of the sheet" with scenarios {
-  with_budget(() => {
-    expect run_command("move-rows budget.rbk Costs 2 -o new")
+  with_book(budget, () => {
+    expect run_command("move-rows book.rbk Costs 2 -o new")
       == failure(2, "--before is needed (see --help)")
     for before in ["0", "1048577", "9:9", "8:9", "F", "A9", "$9", "-1", "''"] {
-      expect run_command("move-rows budget.rbk Costs 2 --before {before} -o new")
+      expect run_command("move-rows book.rbk Costs 2 --before {before} -o new")
         == failure(2, "--before has to be one row, within 1:1048576")
     }
 
     for before in ["XFE", "F:F", "6", "F1", "''"] {
-      expect run_command("move-columns budget.rbk Costs B --before {before} -o new")
+      expect run_command("move-columns book.rbk Costs B --before {before} -o new")
         == failure(2, "--before has to be one column, within A:XFD")
     }
 
@@ -477,14 +468,6 @@ const year = """
 
   """
 
-// Runs a test's commands on a machine that has the workbook year.rbk.
-fn with_year(scene: fn()) {
-  scenarios.run(main, autostart: false, files: [("year.txt", year)], () => {
-    expect run_command("build year.txt -o year.rbk") == CommandResult {}
-    scene()
-  })
-}
-
 test "a sheet takes its name as typed, and renaming it back gives the same file" with scenarios {
   (name, label) = each(
     ("Draft", "Draft"),
@@ -493,31 +476,31 @@ test "a sheet takes its name as typed, and renaming it back gives the same file"
     (" 2027 plan", "' 2027 plan'"),
     ("--old", "'--old'"),
   )
-  with_year(() => {
-    expect run_command("rename-sheet -o new -- year.rbk draft '{name}'") == CommandResult {}
+  with_book(year, () => {
+    expect run_command("rename-sheet -o new -- book.rbk draft '{name}'") == CommandResult {}
     expect run_command("print new").stdout.contains("\nB2 ={label}!B5+INDIRECT(\"Draft!B5\")\n")
-    expect (read_file_bytes("new") == read_file_bytes("year.rbk")) == (name == "Draft")
+    expect (read_file_bytes("new") == read_file_bytes("book.rbk")) == (name == "Draft")
     expect run_command("rename-sheet -o back -- new '{name}' Draft") == CommandResult {}
-    expect read_file_bytes("back") == read_file_bytes("year.rbk")
+    expect read_file_bytes("back") == read_file_bytes("book.rbk")
   })
 }
 
 test "a sheet isn't renamed if it's unknown, or if the name is empty or taken" with scenarios {
-  with_year(() => {
-    expect run_command("rename-sheet year.rbk Rate Plan -o never.rbk")
+  with_book(year, () => {
+    expect run_command("rename-sheet book.rbk Rate Plan -o never.rbk")
       == failure(1, "there's no sheet named Rate")
-    expect run_command("rename-sheet year.rbk Draft '' -o never.rbk")
+    expect run_command("rename-sheet book.rbk Draft '' -o never.rbk")
       == failure(1, "a sheet's name can't be empty")
-    expect run_command("rename-sheet year.rbk Draft SETUP -o never.rbk")
+    expect run_command("rename-sheet book.rbk Draft SETUP -o never.rbk")
       == failure(1, "there's already a sheet named SETUP")
     expect read_file_bytes("never.rbk") is none
   })
 }
 
 test "a sheet and two areas are renamed in turn, and then renamed back" with scenarios {
-  with_year(() => {
+  with_book(year, () => {
     for command in [
-      `rename-sheet year.rbk draft "Bob's plan" -o one.rbk`,
+      `rename-sheet book.rbk draft "Bob's plan" -o one.rbk`,
       "rename-area one.rbk RATE Mark_up.net -o two.rbk",
       "rename-area two.rbk Sales2026 SALES2026 -o three.rbk",
       "rename-area three.rbk mark_up.NET Rate -o four.rbk",
@@ -545,27 +528,27 @@ test "a sheet and two areas are renamed in turn, and then renamed back" with sce
         """,
     }
 
-    expect read_file_bytes("back.rbk") == read_file_bytes("year.rbk")
+    expect read_file_bytes("back.rbk") == read_file_bytes("book.rbk")
   })
 }
 
 test "renaming an area to what it's called writes the same workbook" with scenarios {
-  with_year(() => {
-    expect run_command("rename-area year.rbk old Old -o new") == CommandResult {}
-    expect read_file_bytes("new") == read_file_bytes("year.rbk")
+  with_book(year, () => {
+    expect run_command("rename-area book.rbk old Old -o new") == CommandResult {}
+    expect read_file_bytes("new") == read_file_bytes("book.rbk")
   })
 }
 
 test "an area isn't renamed if it's unknown, or if the name is bad or taken" with scenarios {
-  with_year(() => {
-    expect run_command("rename-area year.rbk Draft Plan -o never.rbk")
+  with_book(year, () => {
+    expect run_command("rename-area book.rbk Draft Plan -o never.rbk")
       == failure(1, "there's no area named Draft")
-    expect run_command("rename-area year.rbk 'Rate ' Tax -o never.rbk")
+    expect run_command("rename-area book.rbk 'Rate ' Tax -o never.rbk")
       == failure(1, "there's no area named 'Rate '")
-    expect run_command("rename-area year.rbk Rate old -o never.rbk")
+    expect run_command("rename-area book.rbk Rate old -o never.rbk")
       == failure(1, "there's already an area named old")
     for name in ["net sales", "", "2027", "FY2027", "true"] {
-      expect run_command("rename-area year.rbk Sales2026 '{name}' -o never.rbk")
+      expect run_command("rename-area book.rbk Sales2026 '{name}' -o never.rbk")
         == failure(1, "an area's name has to be one word that isn't a cell, TRUE or FALSE")
     }
 
@@ -574,20 +557,18 @@ test "an area isn't renamed if it's unknown, or if the name is bad or taken" wit
 }
 
 test "a pipeline that gives no text doesn't empty the workbook" with scenarios {
-  with_orders(() => {
-    before = read_file_bytes("orders.rbk")
+  with_book(orders, () => {
+    before = read_file_bytes("book.rbk")
     write_file("blank.txt", each("", "\n  \r\n"))
-    expect run_command("build blank.txt -o orders.rbk")
+    expect run_command("build blank.txt -o book.rbk")
       == failure(1, "blank.txt:1:1: the text is empty")
-    expect read_file_bytes("orders.rbk") == before
+    expect read_file_bytes("book.rbk") == before
   })
 }
 
 test "a comment builds a workbook with no sheets, which prints as one" with scenarios {
-  with_orders(() => {
-    write_file("none.txt", "# nothing yet\n")
-    expect run_command("build none.txt -o none.rbk") == CommandResult {}
-    for command in ["print none.rbk", "print none.rbk --cells"] {
+  with_book("# nothing yet\n", () => {
+    for command in ["print book.rbk", "print book.rbk --cells"] {
       expect run_command(command) == CommandResult { stdout: "# no sheets\n" }
     }
   })
@@ -605,22 +586,14 @@ const taxed = """
 
   """
 
-// Runs a test's commands on a machine that has the workbook taxed.rbk.
-fn with_taxed(scene: fn()) {
-  scenarios.run(main, autostart: false, files: [("taxed.txt", taxed)], () => {
-    expect run_command("build taxed.txt -o taxed.rbk") == CommandResult {}
-    scene()
-  })
-}
-
 fn mistaken(argument: Str) -> CommandResult {
   failure(1, "{argument} has an area's name; use capitals if you mean columns")
 }
 
 test "an area's name isn't taken for a column" with scenarios {
-  with_taxed(() => {
-    expect run_command("delete-columns taxed.rbk S B:Tax -o never.rbk") == mistaken("B:Tax")
-    expect run_command("move-columns taxed.rbk S B --before Tax -o never.rbk") == mistaken("Tax")
+  with_book(taxed, () => {
+    expect run_command("delete-columns book.rbk S B:Tax -o never.rbk") == mistaken("B:Tax")
+    expect run_command("move-columns book.rbk S B --before Tax -o never.rbk") == mistaken("Tax")
     expect read_file_bytes("never.rbk") is none
   })
 }
@@ -642,23 +615,23 @@ const column_spellings: List<(Text, Bool)> = [
 test "a column is refused just when it could be meant as an area, wherever it's typed"
     with scenarios {
   line = each(
-    "insert-columns taxed.rbk S ? -o new",
-    "insert-columns taxed.rbk S ?:h -o new",
-    "insert-columns taxed.rbk S H:? -o new",
-    "delete-columns taxed.rbk S ? -o new",
-    "delete-columns taxed.rbk S ?:B -o new",
-    "delete-columns taxed.rbk S b:? -o new",
-    "move-columns taxed.rbk S ? --before A -o new",
-    "move-columns taxed.rbk S ?:E --before a -o new",
-    "move-columns taxed.rbk S e:? --before A -o new",
-    "move-columns taxed.rbk S b:c --before ? -o new",
+    "insert-columns book.rbk S ? -o new",
+    "insert-columns book.rbk S ?:h -o new",
+    "insert-columns book.rbk S H:? -o new",
+    "delete-columns book.rbk S ? -o new",
+    "delete-columns book.rbk S ?:B -o new",
+    "delete-columns book.rbk S b:? -o new",
+    "move-columns book.rbk S ? --before A -o new",
+    "move-columns book.rbk S ?:E --before a -o new",
+    "move-columns book.rbk S e:? --before A -o new",
+    "move-columns book.rbk S b:c --before ? -o new",
     // As columns, these are refused for another reason.
-    "insert-columns taxed.rbk Missing ? -o new",
-    "move-columns taxed.rbk S B:? --before C -o new",
-    "move-columns taxed.rbk S A:XFD --before ? -o new",
+    "insert-columns book.rbk Missing ? -o new",
+    "move-columns book.rbk S B:? --before C -o new",
+    "move-columns book.rbk S A:XFD --before ? -o new",
   )
   argument = line.words().first_where(word => word.has('?')) else panic("it has a ?")
-  with_taxed(() => {
+  with_book(taxed, () => {
     for (column, is_a_name) in column_spellings {
       write_file("new", "older")
       outcome = run_command(line.replace("?", column))
@@ -677,32 +650,32 @@ test "a column is refused just when it could be meant as an area, wherever it's 
 
 test "capitals mean columns, and so do small letters that name no area" with scenarios {
   (columns, cells) = each(("B:TAX", ""), ("b:c", "C1:C3 0.25\n"))
-  with_taxed(() => {
-    expect run_command("delete-columns taxed.rbk S {columns} -o new").exit_code == 0
+  with_book(taxed, () => {
+    expect run_command("delete-columns book.rbk S {columns} -o new").exit_code == 0
     expect run_command("print new").stdout.ends_with("sheet S\n{cells}sheet T\n")
   })
 }
 
 test "a bad command line exits with 2, even if it has an area's name" with scenarios {
   command = each(
-    "delete-columns taxed.rbk S B:Tax",
-    "delete-columns taxed.rbk S Rate -o new",
-    "insert-columns taxed.rbk S Tax:2 -o new",
-    "delete-rows taxed.rbk S Tax -o new",
-    "move-columns taxed.rbk S Tax -o new",
-    "move-columns taxed.rbk S Tax --before 2 -o new",
-    "move-columns taxed.rbk S B --before Tax:Tax -o new",
-    "move-columns taxed.rbk S 2 --before Tax -o new",
-    "move-columns taxed.rbk S B --before Tax",
+    "delete-columns book.rbk S B:Tax",
+    "delete-columns book.rbk S Rate -o new",
+    "insert-columns book.rbk S Tax:2 -o new",
+    "delete-rows book.rbk S Tax -o new",
+    "move-columns book.rbk S Tax -o new",
+    "move-columns book.rbk S Tax --before 2 -o new",
+    "move-columns book.rbk S B --before Tax:Tax -o new",
+    "move-columns book.rbk S 2 --before Tax -o new",
+    "move-columns book.rbk S B --before Tax",
   )
-  with_taxed(() => { expect run_command(command).exit_code == 2 })
+  with_book(taxed, () => { expect run_command(command).exit_code == 2 })
 }
 
 test "what an interrupted save left behind isn't deleted by being an input" with scenarios {
   hidden = ".new.2138d5192571b731.saving~"
   (original, command) =
-    each(("orders.rbk", "delete-sheet {hidden} Setup"), ("orders.txt", "build {hidden}"))
-  with_orders(() => {
+    each(("book.rbk", "delete-sheet {hidden} Setup"), ("book.txt", "build {hidden}"))
+  with_book(orders, () => {
     contents = read_file_bytes(original) else panic("it's there")
     write_file(hidden, contents)
     outcome = run_command("{command} -o new")
