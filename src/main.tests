@@ -687,3 +687,83 @@ test "what an interrupted save left behind isn't deleted by being an input" with
     expect read_file_bytes("new") is none
   })
 }
+
+test "the first of a column move's faults is the one that's reported" with scenarios {
+  among_them = failure(1, "--before is a column that's being moved")
+  missing = failure(2, "nothing: no such file or folder")
+  (arguments, expected) = each(
+    ("nothing S B:2 --before 2", failure(2, "expected a column or a range of them, within A:XFD")),
+    ("nothing S B:D --before 2", failure(2, "--before has to be one column, within A:XFD")),
+    ("nothing S B:D --before C", failure(2, "--out is needed (see --help)")),
+    ("nothing S B:D --before C -o new", among_them),
+    // With a small letter, only the workbook can say whether these are columns at all.
+    ("nothing S b:D --before C -o new", missing),
+    ("nothing S B:D --before c -o new", missing),
+    ("book.txt S b:D --before C -o new", failure(1, "book.txt: it isn't a workbook")),
+    ("book.rbk Missing B:Tax --before x -o book.rbk", mistaken("B:Tax")),
+    ("book.rbk Missing B:TAX --before x -o book.rbk", mistaken("x")),
+    ("book.rbk Missing b:D --before C -o book.rbk", among_them),
+    ("book.rbk Missing b:D --before F -o book.rbk", failure(1, "there's no sheet named Missing")),
+  )
+  with_book(taxed, () => { expect run_command("move-columns {arguments}") == expected })
+}
+
+const running_total = """
+  name Tax = Setup!B1
+  sheet Orders
+  B2:B4 4
+  C2:C4 =(B2*(1+Tax))
+  D2:D4 =D1+C2
+  C5 =-(SUM(C2:C4)^2)-(Setup!B2-(1%))
+  sheet Setup
+  B1 0.25
+
+  """
+
+test "a row and then a sheet are deleted, and three other edits are refused" with scenarios {
+  with_book(running_total, () => {
+    expect run_command("delete-rows book.rbk Orders 3 -o rows.rbk") == CommandResult {
+      stdout: """
+        Orders!D3 (moved from D4) lost cells of D3, now =#REF!+C3
+        Orders!C4 (moved from C5) lost cells of C2:C4, now =-(SUM(C2:C3)^2)-(Setup!B2-1%)
+
+        """,
+    }
+
+    expect run_command("insert-sheet rows.rbk '2027 plan' --before Setup -o more.rbk")
+      == CommandResult {}
+    expect run_command("delete-sheet more.rbk setup -o fewer.rbk") == CommandResult {
+      stdout: """
+        name Tax lost cells of Setup!$B$1, now #REF!
+        Orders!C2:C3 lost cells of Tax, now =B2*(1+Tax)
+        Orders!C4 lost cells of Setup!B2, now =-(SUM(C2:C3)^2)-(#REF!-1%)
+
+        """,
+    }
+
+    expect run_command("print fewer.rbk --cells") == CommandResult {
+      stdout: """
+        name Tax = #REF!
+        sheet Orders
+        B2 4
+        B3 4
+        C2 =B2*(1+Tax)
+        C3 =B3*(1+Tax)
+        D2 =D1+C2
+        D3 =#REF!+C3
+        C4 =-(SUM(C2:C3)^2)-(#REF!-1%)
+        sheet '2027 plan'
+
+        """,
+    }
+
+    before = read_file_bytes("book.rbk")
+    expect run_command("move-columns book.rbk Orders B:Tax --before F -o never.rbk")
+      == mistaken("B:Tax")
+    expect run_command("insert-rows book.rbk Orders 1:1048572 -o never.rbk")
+      == failure(1, "this would push cells of C5 off the sheet")
+    expect run_command("delete-rows book.rbk Orders 3 -o ./book.rbk")
+      == failure(2, "--out is the input, which is never changed")
+    expect read_file_bytes("never.rbk") is none and read_file_bytes("book.rbk") == before
+  })
+}
