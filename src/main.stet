@@ -1,10 +1,9 @@
-// The command line. This is the only module that touches files or prints.
+// The command line.
 import cli
-import file_trees
 import io
 import system
-import ./file_reader
-import ./file_writer
+import ./failure { Failure, Stage }
+import ./file_access { is_sent_to, load, print_lines, save }
 import ./following { LineEdit }
 import ./grid { Axis, Interval }
 import ./renames
@@ -13,7 +12,6 @@ import ./restructure { NoRoom, Outcome }
 import ./sheet_edits { BeforeItself, Refusal }
 import ./shift { Action, Shift }
 import ./text_printer
-import ./text_reader
 import ./words
 import ./workbook { Workbook }
 
@@ -57,22 +55,13 @@ Output is cli.Cli { out as "-o --out FILE" }
 MoveOptions is cli.Cli { before as "--before PLACE", out as "-o --out FILE" }
 SheetOptions is cli.Cli { before as "--before SHEET", out as "-o --out FILE" }
 
-table Stage    | exit_code: u8 {
-  refused      | 1
-  cannot_start | 2
-  output_lost  | 3
-}
-
-type Failure { stage: Stage, message: Text }
-
-type Stream = stdout | stderr
-
 // No command changes its input. A file is only ever written whole, and only after finding that it's
 // not the one that was read.
 claim never uses files except [files.read, io.save]
 
 claim before io.save(out, _, _) {
-  last read_bytes(input) returned _ and io.is_same_file(input.path(), out) returned false
+  last file_access.read_bytes(input) returned _
+    and io.is_same_file(input.path(), out) returned false
 }
 
 fn main() -> u8 {
@@ -86,14 +75,11 @@ fn main() -> u8 {
 
   // Even saying why would change the input.
   if is_sent_to(:stderr, command.input()) { return Stage.cannot_start.exit_code }
-  if is_sent_to(:stdout, command.input()) {
-    return io.report(
-      Stage.cannot_start.exit_code,
-      "rebook: standard output is the input, which is never changed",
-    )
-  }
 
-  run(command) catch e {
+  {
+    file_access.refuse_if_stdout(command.input())
+    run(command)
+  } catch e {
     return io.report(e.stage.exit_code, "rebook: {system.unquoted_line(e.message)}")
   }
 
@@ -111,50 +97,18 @@ fn Command.input(self) -> cli.File {
   }
 }
 
-// Only a regular file counts. One that can't be looked up can't be read either, which is reported
-// later.
-fn is_sent_to(stream: Stream, file: cli.File) -> Bool {
-  {
-    io.stat(file.path())?.kind is some(:file) and match stream {
-      :stdout => io.is_same_file(file.path(), "/dev/stdout")
-      :stderr => io.is_same_file(file.path(), "/dev/stderr")
-    }
-  } catch io.Error(_) {
-    false
-  }
-}
-
-// A save first writes a hidden file, and deletes one that an interrupted save left under that name.
-fn is_unfinished_save(file: cli.File) -> Bool {
-  {
-    stat = io.stat_no_follow(file.path()) else return false
-    has_unfinished_name(file.text())
-      or (stat.kind is :link and has_unfinished_name(io.real_path(file.path())))
-  } catch io.Error(e) {
-    if e.reason is :missing { return false }  // /dev/stdin may lead to a pipe, which has no name.
-    fail Failure { stage: :cannot_start, message: e.unquoted() }
-  }
-}
-
-// std also counts the names that it gives to unfinished folders, which rebook never saves.
-fn has_unfinished_name(path: Str) -> Bool {
-  name = path.cut_last('/').1 else path
-  file_trees.is_unfinished(name) and name.lower_ascii().ends_with(".saving~")
-}
-
 fn run(command: Command) {
   // Nothing is saved until the input has been found not to be a file that a save may delete.
-  claim before io.save(_, _, _) { is_unfinished_save(command.input()) returned false }
-
-  if command is not :print(_, _) and is_unfinished_save(command.input()) {
-    message = "the input is named like an unfinished save, which a save may delete; rename it first"
-    fail Failure { stage: :cannot_start, message }
+  claim before io.save(_, _, _) {
+    file_access.is_unfinished_save(command.input()) returned false
   }
+
+  if command is not :print(_, _) { file_access.refuse_if_unfinished_save(command.input()) }
 
   match command {
     :build(text, output) => {
       out = required(output.out)
-      save(read_text(text), out, text.path())
+      save(file_access.read_text(text), out, text.path())
     }
     :print(file, options) => {
       book = load(file)
@@ -319,80 +273,13 @@ fn as_given(name: Str) -> Text {
 }
 
 fn edit_file(file: cli.File, out: Path, change: fn(Workbook) -> Outcome fails Failure) {
-  // Losses are only listed for a workbook that was saved, and no edit succeeds without that step.
+  // The list is only printed for a workbook that was saved, and no edit succeeds without that step.
   claim before print_lines(_, _) { save returned _ }
   claim if succeeds { print_lines returned _ }
 
   book = load(file)
   outcome = change(book)
-  stream = stream_for_losses(out)  // This has to come first, since a save replaces the file.
+  stream = file_access.stream_for_list(out)  // This comes first, since a save replaces the file.
   save(outcome.book, out, file.path())
   print_lines(stream, line => report.print(book, outcome, line))
-}
-
-// The list mustn't go where the workbook does, as standard output would with -o /dev/stdout.
-fn stream_for_losses(out: Path) -> Stream {
-  {
-    // A terminal or /dev/null keeps no workbook to spoil.
-    if io.stat(out)?.kind is some(:char_device) { return :stdout }
-    if not io.is_same_file(out, "/dev/stdout") { return :stdout }
-    if not io.is_same_file(out, "/dev/stderr") { return :stderr }
-  } catch io.Error(e) {
-    fail Failure { stage: :output_lost, message: e.unquoted() }
-  }
-
-  message = "--out is where both output and errors go, so losses could not be listed"
-  fail Failure { stage: :cannot_start, message }
-}
-
-fn read_bytes(file: cli.File) -> List<u8> {
-  io.reader(file.path()).read_all() catch e {
-    fail Failure { stage: :cannot_start, message: e.unquoted() }
-  }
-}
-
-fn read_text(file: cli.File) -> Workbook {
-  text = read_bytes(file).into_text()
-    else fail Failure { stage: :refused, message: "{file.text()}: it isn't UTF-8 text" }
-  text_reader.read(text) catch e {
-    fail Failure { stage: :refused, message: "{file.text()}:{e.line}:{e.column}: {e.message}" }
-  }
-}
-
-fn load(file: cli.File) -> Workbook {
-  bytes = read_bytes(file)
-  file_reader.decode(bytes) catch e {
-    fail Failure { stage: :refused, message: "{file.text()}: {e.message}" }
-  }
-}
-
-fn save(book: Workbook, out: Path, input: Path) {
-  // The input is never overwritten.
-  claim before io.save(path, _, _) { io.is_same_file(input, path) returned false }
-
-  // It only returns if the file was saved.
-  claim if succeeds { io.save(out, _, _) returned _ }
-
-  {
-    if io.is_same_file(input, out) {
-      fail Failure { stage: :cannot_start, message: "--out is the input, which is never changed" }
-    }
-
-    io.save(out, file_writer.encode(book))
-  } catch io.Error(e) {
-    fail Failure { stage: :output_lost, message: e.unquoted() }
-  }
-}
-
-fn print_lines(stream: Stream, fill: fn(fn(Str) fails io.Error) fails io.Error) {
-  {
-    match stream {
-      :stdout => io.with_stdout(add => fill(line => add("{line}\n")))
-      :stderr => fill(line => {
-        if Stderr.write("{line}\n") is :failed(reason) { fail io.error("/dev/stderr", reason) }
-      })
-    }
-  } catch e {
-    fail Failure { stage: :output_lost, message: "the output is incomplete: {e.text()}" }
-  }
 }
