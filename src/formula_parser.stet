@@ -6,6 +6,7 @@ import ./grid { Area }
 import ./reference { Reference }
 import ./value { StringId, StringPool }
 import ./words
+import ./workbook
 
 // What a formula may refer to: the position of each sheet and named area, by the key of its name.
 pub data Scope { sheets: Map<Text, Size> = Map(), names: Map<Text, Size> = Map() }
@@ -149,16 +150,11 @@ fn read_address(edit input: Scanner, host: Area, scope: Scope) -> Reference? {
   var ahead = input
   text = ahead.eat_chars_while(c => words.continues_word(c) or c is '$' | ':')
   found = try reference.parse_address(text, host)
-  if found.rows is none and text.split(':').any(end => could_mean_an_area(end, scope)) {
+  if found.rows is none
+      and workbook.could_mean_an_area(text, name => scope.names.has(words.key(name))) {
     fail input.error("{text} has an area's name at one end; use capitals if you mean columns")
   }
 
   input = ahead
   found
-}
-
-// An end that's in capitals is always a column, since that's how one is printed. So is one with a
-// $, which no name has.
-fn could_mean_an_area(end: Str, scope: Scope) -> Bool {
-  words.has_small_letter(end) and scope.names.has(words.key(end))
 }

@@ -4,15 +4,12 @@ import io
 import system
 import ./failure { Failure, Stage }
 import ./file_access { is_sent_to, load, print_lines, save }
-import ./following { LineEdit }
-import ./grid { Axis, Interval }
-import ./renames
+import ./line_commands { LineRequest, read_deletion, read_insertion, read_move }
+import ./rename_commands { rename_area, rename_sheet }
 import ./report
-import ./restructure { NoRoom, Outcome }
-import ./sheet_edits { BeforeItself, Refusal }
-import ./shift { Action, Shift }
+import ./restructure { Outcome }
+import ./sheet_commands { delete_sheet, insert_sheet, move_sheet }
 import ./text_printer
-import ./words
 import ./workbook { Workbook }
 
 // Builds, prints and restructures binary workbooks.
@@ -118,23 +115,21 @@ fn run(command: Command) {
       )
     }
     :insert_rows(file, sheet, rows, output) =>
-      shift_lines(file, sheet, :insert, :rows, rows, output)
+      run_line_command(file, sheet, read_insertion(:rows, rows), output.out)
     :delete_rows(file, sheet, rows, output) =>
-      shift_lines(file, sheet, :delete, :rows, rows, output)
+      run_line_command(file, sheet, read_deletion(:rows, rows), output.out)
     :insert_columns(file, sheet, columns, output) =>
-      shift_lines(file, sheet, :insert, :columns, columns, output)
+      run_line_command(file, sheet, read_insertion(:columns, columns), output.out)
     :delete_columns(file, sheet, columns, output) =>
-      shift_lines(file, sheet, :delete, :columns, columns, output)
-    :move_rows(file, sheet, rows, options) => move_lines(file, sheet, :rows, rows, options)
+      run_line_command(file, sheet, read_deletion(:columns, columns), output.out)
+    :move_rows(file, sheet, rows, options) =>
+      run_line_command(file, sheet, read_move(:rows, rows, options.before), options.out)
     :move_columns(file, sheet, columns, options) =>
-      move_lines(file, sheet, :columns, columns, options)
+      run_line_command(file, sheet, read_move(:columns, columns, options.before), options.out)
     :insert_sheet(file, name, options) =>
       edit_file(file, required(options.out), book => insert_sheet(book, name, options.before))
-    :delete_sheet(file, sheet, output) => edit_file(
-      file,
-      required(output.out),
-      book => sheet_edits.delete_sheet(book, find_sheet(book, sheet)),
-    )
+    :delete_sheet(file, sheet, output) =>
+      edit_file(file, required(output.out), book => delete_sheet(book, sheet))
     :move_sheet(file, sheet, options) =>
       edit_file(file, required(options.out), book => move_sheet(book, sheet, options.before))
     :rename_sheet(file, sheet, name, output) =>
@@ -149,127 +144,10 @@ fn required(out: cli.File?) -> Path {
   out?.path() else fail Failure { stage: :cannot_start, message: "--out is needed (see --help)" }
 }
 
-fn shift_lines(file: cli.File, sheet: Str, action: Action, axis: Axis, text: Str, output: Output) {
-  shift = Shift { action, axis, lines: parse_lines(axis, text) }
-  edit_lines(file, sheet, shift, [text], required(output.out))
-}
-
-fn parse_lines(axis: Axis, text: Str) -> Interval {
-  axis.parse_interval(text) else {
-    message = "expected a {axis.noun} or a range of them, within {all_lines(axis)}"
-    fail Failure { stage: :cannot_start, message }
-  }
-}
-
-fn all_lines(axis: Axis) -> Text { "{axis.label(1)}:{axis.label(axis.size)}" }
-
-// Like --out, --before is checked here and not by cli.
-fn move_lines(file: cli.File, sheet: Str, axis: Axis, text: Str, options: MoveOptions) {
-  lines = parse_lines(axis, text)
-  label = options.before
-    else fail Failure { stage: :cannot_start, message: "--before is needed (see --help)" }
-  before = axis.parse_label(label) else {
-    message = "--before has to be one {axis.noun}, within {all_lines(axis)}"
-    fail Failure { stage: :cannot_start, message }
-  }
-
-  out = required(options.out)
-  typed: [Str] = [text, label]
-  if lines.has(before) {
-    // In `B:Tax --before F`, the mistake may be the name.
-    if typed.any(words.has_small_letter) { refuse_area_names(load(file), typed) }
-    fail Failure { stage: :refused, message: "--before is a {axis.noun} that's being moved" }
-  }
-
-  edit_lines(file, sheet, Shift { action: :move(before), axis, lines }, typed, out)
-}
-
-// `typed` has the arguments that the shift was read from.
-fn edit_lines(file: cli.File, sheet: Str, shift: Shift, typed: [Str], out: Path) {
-  edit_file(file, out, book => {
-    refuse_area_names(book, typed)
-    restructure.edit_lines(book, LineEdit {
-      sheet: find_sheet(book, sheet),
-      shift,
-    }) catch NoRoom(e) {
-      fail Failure { stage: :refused, message: "this would push cells of {e.block} off the sheet" }
-    }
-  })
-}
-
-// As in a formula, a column that's in capitals is always a column. A row has no letters.
-fn refuse_area_names(book: Workbook, typed: [Str]) {
-  for argument in typed {
-    if argument.split(':')
-        .any(end => words.has_small_letter(end) and book.find_area(end) is not none) {
-      message = "{argument} has an area's name; use capitals if you mean columns"
-      fail Failure { stage: :refused, message }
-    }
-  }
-}
-
-fn insert_sheet(book: Workbook, name: Str, before: Text?) -> Outcome {
-  position = position_before(book, before)
-  exact_name = as_given(name)
-  sheet_edits.insert_sheet(book, position, exact_name) catch e { fail bad_sheet_name(e, name) }
-}
-
-fn rename_sheet(book: Workbook, sheet: Str, name: Str) -> Outcome {
-  position = find_sheet(book, sheet)
-  exact_name = as_given(name)
-  renames.rename_sheet(book, position, exact_name) catch e { fail bad_sheet_name(e, name) }
-}
-
-fn bad_sheet_name(refusal: Refusal, name: Str) -> Failure {
-  message: Text = match refusal {
-    :empty_name => "a sheet's name can't be empty"
-    :name_taken => "there's already a sheet named {words.sheet_label(name)}"
-  }
-
-  Failure { stage: :refused, message }
-}
-
-// These names needn't go through as_given, since no word has a private-use character.
-fn rename_area(book: Workbook, area: Str, name: Str) -> Outcome {
-  position = book.find_area(area) else fail Failure {
-    stage: :refused,
-    message: "there's no area named {words.sheet_label(area)}",
-  }
-
-  renames.rename_area(book, position, name) catch e {
-    message: Text = match e {
-      :bad_name => "an area's name has to be one word that isn't a cell, TRUE or FALSE"
-      :name_taken => "there's already an area named {name}"
-    }
-
-    fail Failure { stage: :refused, message }
-  }
-}
-
-fn move_sheet(book: Workbook, name: Str, before: Text?) -> Outcome {
-  from = find_sheet(book, name)
-  sheet_edits.move_sheet(book, from, position_before(book, before)) catch BeforeItself(_) {
-    fail Failure { stage: :refused, message: "--before is the sheet that's being moved" }
-  }
-}
-
-// With no sheet to go before, it's the end.
-fn position_before(book: Workbook, next: Text?) -> Size {
-  if next is some(name) { find_sheet(book, name) } else { book.sheets.size }
-}
-
-fn find_sheet(book: Workbook, name: Str) -> Size {
-  book.find_sheet(as_given(name)) else fail Failure {
-    stage: :refused,
-    message: "there's no sheet named {words.sheet_label(name)}",
-  }
-}
-
-// An argument arrives with private-use characters as escapes for any bytes that aren't UTF-8, and
-// for those characters' own bytes. A workbook needs the name that was typed.
-fn as_given(name: Str) -> Text {
-  system.raw_name_bytes(name).into_text()
-    else fail Failure { stage: :refused, message: "a sheet's name has to be UTF-8" }
+fn run_line_command(file: cli.File, sheet: Str, request: LineRequest, out: cli.File?) {
+  path = required(out)
+  request.check_before_loading()
+  edit_file(file, path, book => request.apply(book, sheet))
 }
 
 fn edit_file(file: cli.File, out: Path, change: fn(Workbook) -> Outcome fails Failure) {

@@ -60,6 +60,13 @@ pub fn is_area_name(name: Str) -> Bool {
   words.is_word(name) and grid.parse_cell(name) is none and value.parse_boolean(name) is none
 }
 
+// Returns true if a column, or either end of a range of them, could be meant as an area's name. One
+// in capitals is always a column, since that's how it's printed. So is one with a $, which no name
+// has.
+pub fn could_mean_an_area(columns: Str, is_an_area: fn(Str) -> Bool) -> Bool {
+  columns.split(':').any(end => words.has_small_letter(end) and is_an_area(end))
+}
+
 // A key that sorts areas by their first cells, row by row.
 pub fn reading_order(area: Area) -> Int { area.rows.first * max_columns + area.columns.first }
 
