@@ -1,7 +1,8 @@
-// The command line.
+// Runs a command: checks its input, and then builds, prints or edits a workbook.
 import cli
 import io
 import system
+import ./commands { Command, required }
 import ./failure { Failure, Stage }
 import ./file_access { is_sent_to, load, print_lines, save }
 import ./line_commands { LineRequest, read_deletion, read_insertion, read_move }
@@ -11,46 +12,6 @@ import ./restructure { Outcome }
 import ./sheet_commands { delete_sheet, insert_sheet, move_sheet }
 import ./text_printer
 import ./workbook { Workbook }
-
-// Builds, prints and restructures binary workbooks.
-type Command =
-  | build(text: cli.File, Output)                                 // make a workbook from text
-  | print(book: cli.File, PrintOptions)                           // print a workbook as text
-  | insert_rows(book: cli.File, sheet: Text, rows: Text, Output)  // make empty rows at 3 or 3:5
-  | delete_rows(book: cli.File, sheet: Text, rows: Text, Output)  // delete rows, such as 3 or 3:5
-  // make empty ones at B or B:D
-  | insert_columns(book: cli.File, sheet: Text, columns: Text, Output)
-  | delete_columns(book: cli.File, sheet: Text, columns: Text, Output)  // delete B or B:D
-  | move_rows(book: cli.File, sheet: Text, rows: Text, MoveOptions)  // move rows, such as 3 or 3:5
-  | move_columns(book: cli.File, sheet: Text, columns: Text, MoveOptions)  // move B or B:D
-  | insert_sheet(book: cli.File, name: Text, SheetOptions)  // add an empty sheet
-  | delete_sheet(book: cli.File, sheet: Text, Output)  // delete a sheet
-  | move_sheet(book: cli.File, sheet: Text, SheetOptions)  // reorder the sheets
-  | rename_sheet(book: cli.File, sheet: Text, name: Text, Output)  // give a sheet a new name
-  | rename_area(book: cli.File, area: Text, name: Text, Output)  // give a named area a new name
-
-data Output {
-  out: cli.File?,  // where to write the new workbook (required)
-}
-
-data MoveOptions {
-  before: Text?,   // the row or column that's to come after them, by its place now (required)
-  out: cli.File?,  // where to write the new workbook (required)
-}
-
-data SheetOptions {
-  before: Text?,   // the sheet that comes after it, if it's not to be the last
-  out: cli.File?,  // where to write the new workbook (required)
-}
-
-data PrintOptions {
-  cells: Bool,  // give each cell of a block its own line
-}
-
-Command is cli.Cli
-Output is cli.Cli { out as "-o --out FILE" }
-MoveOptions is cli.Cli { before as "--before PLACE", out as "-o --out FILE" }
-SheetOptions is cli.Cli { before as "--before SHEET", out as "-o --out FILE" }
 
 // No command changes its input. A file is only ever written whole, and only after finding that it's
 // not the one that was read.
@@ -81,17 +42,6 @@ fn main() -> u8 {
   }
 
   0
-}
-
-fn Command.input(self) -> cli.File {
-  match self {
-    :build(file, _) | :print(file, _) => file
-    :insert_rows(file, _, _, _) | :delete_rows(file, _, _, _) => file
-    :insert_columns(file, _, _, _) | :delete_columns(file, _, _, _) => file
-    :move_rows(file, _, _, _) | :move_columns(file, _, _, _) => file
-    :insert_sheet(file, _, _) | :delete_sheet(file, _, _) | :move_sheet(file, _, _) => file
-    :rename_sheet(file, _, _, _) | :rename_area(file, _, _, _) => file
-  }
 }
 
 fn run(command: Command) {
@@ -137,11 +87,6 @@ fn run(command: Command) {
     :rename_area(file, area, name, output) =>
       edit_file(file, required(output.out), book => rename_area(book, area, name))
   }
-}
-
-// If cli required --out, it would complain before main could check where errors go.
-fn required(out: cli.File?) -> Path {
-  out?.path() else fail Failure { stage: :cannot_start, message: "--out is needed (see --help)" }
 }
 
 fn run_line_command(file: cli.File, sheet: Str, request: LineRequest, out: cli.File?) {
