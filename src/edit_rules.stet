@@ -4,8 +4,8 @@ import ./effects { Affected, Effect }
 import ./following { Host, LineEdit }
 import ./formula { Token }
 import ./grid { Area, Axis, Interval, Line }
+import ./outcome { Entry }
 import ./reference { Reference }
-import ./restructure { Entry }
 import ./workbook { Block, Content, NamedArea, Sheet, tokens_of }
 
 // Returns where a line goes, or none if it's gone or was never on the sheet.

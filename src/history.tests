@@ -11,9 +11,10 @@ import ./file_writer
 import ./following { LineEdit }
 import ./grid { Axis, Interval }
 import ./helpers { printed }
+import ./outcome { Outcome }
 import ./renames
 import ./report
-import ./restructure { Outcome }
+import ./restructure
 import ./sheet_edits
 import ./shift { Shift }
 import ./text_reader

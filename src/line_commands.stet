@@ -2,7 +2,8 @@
 import ./failure { Failure }
 import ./following { LineEdit }
 import ./grid { Axis, Interval }
-import ./restructure { NoRoom, Outcome }
+import ./outcome { Outcome }
+import ./restructure { NoRoom }
 import ./sheet_commands { find_sheet }
 import ./shift { Action, Shift }
 import ./workbook { Workbook }

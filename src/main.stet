@@ -6,9 +6,9 @@ import ./commands { Command, required }
 import ./failure { Failure, Stage }
 import ./file_access { is_sent_to, load, print_lines, save }
 import ./line_commands { LineRequest, read_deletion, read_insertion, read_move }
+import ./outcome { Outcome }
 import ./rename_commands { rename_area, rename_sheet }
 import ./report
-import ./restructure { Outcome }
 import ./sheet_commands { delete_sheet, insert_sheet, move_sheet }
 import ./text_printer
 import ./workbook { Workbook }

@@ -8,7 +8,8 @@ import ./file_writer
 import ./following { LineEdit }
 import ./grid { Axis, Interval }
 import ./helpers { printed }
-import ./restructure { NoRoom, Outcome }
+import ./outcome { Outcome }
+import ./restructure { NoRoom }
 import ./shift { Shift }
 import ./text_reader
 import ./workbook { Workbook }

@@ -1,7 +1,7 @@
 // Renames a sheet or a named area by the names that were typed, and words each refusal.
 import ./failure { Failure }
+import ./outcome { Outcome }
 import ./renames
-import ./restructure { Outcome }
 import ./sheet_commands { as_given, bad_sheet_name, find_sheet }
 import ./words
 import ./workbook { Workbook }

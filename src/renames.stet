@@ -1,5 +1,5 @@
 // Renames sheets and named areas. Tokens refer to both by position, so no formula is rewritten.
-import ./restructure { Outcome }
+import ./outcome { Outcome }
 import ./sheet_edits { Refusal }
 import ./words
 import ./workbook { NamedArea, Sheet, Workbook }

@@ -1,7 +1,7 @@
 // Lists the named areas and formulas that an edit affected.
 import ./effects { Effect }
 import ./formula_printer
-import ./restructure { Entry, Outcome }
+import ./outcome { Entry, Outcome }
 import ./words
 import ./workbook { Workbook }
 

@@ -2,6 +2,7 @@ import ./following { LineEdit }
 import ./grid { Axis }
 import ./shift { Action, Shift }
 import ./text_reader
+import ./restructure
 
 // Edits the rows of the first sheet, S, whose statements are given with semicolons between them.
 fn listed(statements: Str, action: Action, rows: Str) -> List<Text> {

@@ -5,26 +5,12 @@ import ./edit_rules {
   across, along, are_its_effects, destination, is_kept, is_listed, is_piece, is_true_of,
   lists_exactly, names_follow, sheet_follows,
 }
-import ./effects { Affected, Effect }
+import ./effects { Effect }
 import ./following { Host, LineEdit }
-import ./formula { Token }
 import ./grid { Area, Axis, Interval }
+import ./outcome { Entry, Outcome }
 import ./splitting { Stretch }
 import ./workbook { Block, NamedArea, Sheet, Workbook, are_apart, have_no_overlap }
-
-// A line of the list: cells that share a formula and were affected alike. The `affected` tokens are
-// from the workbook before the edit, where the first of these cells was `old_host`. The rest is
-// from after it.
-pub data Entry {
-  sheet: Size,
-  area: Area,
-  tokens: List<Token>,
-  old_host: Area,
-  affected: List<Affected>,
-}
-
-// `name_effects` has an item for each named area, which is none unless it's listed.
-pub data Outcome { book: Workbook, name_effects: List<Effect?> = [], entries: List<Entry> = [] }
 
 // An insertion was refused, since it would push some of this block off the sheet.
 pub data NoRoom { block: Area }

@@ -1,7 +1,7 @@
 // Inserts, deletes and moves a sheet by the names that were typed, and words each refusal.
 import system
 import ./failure { Failure }
-import ./restructure { Outcome }
+import ./outcome { Outcome }
 import ./sheet_edits { BeforeItself, Refusal }
 import ./words
 import ./workbook { Workbook }

@@ -4,8 +4,8 @@ part sheet_rules
 
 import ./effects { Affected, Effect }
 import ./formula { Token }
+import ./outcome { Entry, Outcome }
 import ./reference { Reference }
-import ./restructure { Entry, Outcome }
 import ./workbook { Block, NamedArea, Sheet, Workbook }
 
 pub type Refusal = empty_name | name_taken
