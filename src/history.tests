@@ -11,10 +11,10 @@ import ./file_writer
 import ./following { LineEdit }
 import ./grid { Axis, Interval }
 import ./helpers { printed }
+import ./line_edits
 import ./outcome { Outcome }
 import ./renames
 import ./report
-import ./restructure
 import ./sheet_edits
 import ./shift { Shift }
 import ./text_reader
@@ -364,12 +364,12 @@ fn edited(book: Workbook, change: Edit, new_sheet: Int) -> Outcome {
     :move_lines(sheet, axis, at, count, before) => {
       lines = Interval { first: at + 1, last: at + count }
       shift = Shift { action: :move(before + 1), axis: Axis.all[axis], lines }
-      restructure.edit_lines(book, LineEdit { sheet, shift })
+      line_edits.edit_lines(book, LineEdit { sheet, shift })
     }
     :lines(is_insert, sheet, axis, at, count) => {
       lines = Interval { first: at + 1, last: at + count }
       action: shift.Action = if is_insert { :insert } else { :delete }
-      restructure.edit_lines(book, LineEdit {
+      line_edits.edit_lines(book, LineEdit {
         sheet,
         shift: Shift { action, axis: Axis.all[axis], lines },
       })

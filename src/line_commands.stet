@@ -2,8 +2,8 @@
 import ./failure { Failure }
 import ./following { LineEdit }
 import ./grid { Axis, Interval }
+import ./line_edits { NoRoom }
 import ./outcome { Outcome }
-import ./restructure { NoRoom }
 import ./sheet_commands { find_sheet }
 import ./shift { Action, Shift }
 import ./workbook { Workbook }
@@ -67,7 +67,7 @@ pub fn LineRequest.apply(self, book: Workbook, sheet: Str) -> Outcome {
   }
 
   shift = @shift()
-  restructure.edit_lines(book, LineEdit { sheet: find_sheet(book, sheet), shift }) catch NoRoom(e) {
+  line_edits.edit_lines(book, LineEdit { sheet: find_sheet(book, sheet), shift }) catch NoRoom(e) {
     fail Failure { stage: :refused, message: "this would push cells of {e.block} off the sheet" }
   }
 }

@@ -8,8 +8,8 @@ import ./file_writer
 import ./following { LineEdit }
 import ./grid { Axis, Interval }
 import ./helpers { printed }
+import ./line_edits { NoRoom }
 import ./outcome { Outcome }
-import ./restructure { NoRoom }
 import ./shift { Shift }
 import ./text_reader
 import ./workbook { Workbook }
@@ -269,7 +269,7 @@ fn Trial.edited(self, book: Workbook) -> Outcome {
     lines: Interval { first, last: first + @count - 1 },
   }
 
-  restructure.edit_lines(book, LineEdit { sheet: 0, shift })
+  line_edits.edit_lines(book, LineEdit { sheet: 0, shift })
 }
 
 // Returns each cell with its sheet, sorted.

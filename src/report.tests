@@ -1,8 +1,8 @@
 import ./following { LineEdit }
 import ./grid { Axis }
+import ./line_edits
 import ./shift { Action, Shift }
 import ./text_reader
-import ./restructure
 
 // Edits the rows of the first sheet, S, whose statements are given with semicolons between them.
 fn listed(statements: Str, action: Action, rows: Str) -> List<Text> {
@@ -10,7 +10,7 @@ fn listed(statements: Str, action: Action, rows: Str) -> List<Text> {
   lines = Axis.rows.parse_interval(rows) else panic("they're rows")
   change = LineEdit { sheet: 0, shift: Shift { action, axis: :rows, lines } }
   var output = List<Text>()
-  print(book, restructure.edit_lines(book, change), line => output.push(line))
+  print(book, line_edits.edit_lines(book, change), line => output.push(line))
   output
 }
 

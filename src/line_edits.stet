@@ -1,5 +1,5 @@
 // Inserts, deletes and moves rows and columns, and keeps track of what each formula lost or gained.
-part restructure_lemmas
+part line_edit_lemmas
 
 import ./edit_rules {
   across, along, are_its_effects, destination, is_kept, is_listed, is_piece, is_true_of,

@@ -1,5 +1,5 @@
-// Steps in the proofs of restructure.stet's claims.
-part of restructure
+// Steps in the proofs of line_edits.stet's claims.
+part of line_edits
 
 spec fn includes(outer: Interval, inner: Interval) -> Bool {
   outer.first <= inner.first and inner.last <= outer.last
