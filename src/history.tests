@@ -12,7 +12,7 @@ import ./following { LineEdit }
 import ./grid { Axis, Interval }
 import ./helpers { printed }
 import ./line_edits
-import ./outcome { Outcome }
+import ./outcome { NameRefusal, Outcome }
 import ./renames
 import ./report
 import ./sheet_edits
@@ -424,8 +424,7 @@ fn check_series(edit rng: Rng) {
   for _ in 0..edits_in_a_series {
     change = random_edit(edit rng, model.order.size, model.names.size)
     if model.refuses(change) {
-      expect edited(book, change, model.lines.size) fails sheet_edits.Refusal.name_taken
-        | renames.AreaRefusal.name_taken
+      expect edited(book, change, model.lines.size) fails NameRefusal.name_taken
       continue
     }
 

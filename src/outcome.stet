@@ -1,4 +1,5 @@
-// What an edit of any kind gives back: the new workbook, and what's to be listed.
+// What an edit of any kind gives back: the new workbook and what's to be listed, or why it refused
+// a name.
 import ./effects { Affected, Effect }
 import ./formula { Token }
 import ./grid { Area }
@@ -17,3 +18,6 @@ pub data Entry {
   old_host: Area,
   affected: List<Affected>,
 }
+
+// Why a sheet or an area can't have a new name. A sheet's is only bad if it's empty.
+pub type NameRefusal = bad_name | name_taken

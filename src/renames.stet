@@ -1,10 +1,7 @@
 // Renames sheets and named areas. Tokens refer to both by position, so no formula is rewritten.
-import ./outcome { Outcome }
-import ./sheet_edits { Refusal }
+import ./outcome { NameRefusal, Outcome }
 import ./words
 import ./workbook { NamedArea, Sheet, Workbook }
-
-pub type AreaRefusal = bad_name | name_taken
 
 pub fn rename_sheet(book: Workbook, position: Size, name: Str) -> Outcome {
   require position < book.sheets.size
@@ -33,8 +30,8 @@ pub fn rename_sheet(book: Workbook, position: Size, name: Str) -> Outcome {
 
   claim if succeeds { lists_nothing(result) }
 
-  if name.is_empty() { fail Refusal.empty_name }
-  if book.find_sheet(name) is some(holder) and holder != position { fail Refusal.name_taken }
+  if name.is_empty() { fail NameRefusal.bad_name }
+  if book.find_sheet(name) is some(holder) and holder != position { fail NameRefusal.name_taken }
 
   var renamed = book
   renamed.sheets[position].name = name
@@ -67,8 +64,8 @@ pub fn rename_area(book: Workbook, position: Size, name: Str) -> Outcome {
 
   claim if succeeds { lists_nothing(result) }
 
-  if not workbook.is_area_name(name) { fail AreaRefusal.bad_name }
-  if book.find_area(name) is some(holder) and holder != position { fail AreaRefusal.name_taken }
+  if not workbook.is_area_name(name) { fail NameRefusal.bad_name }
+  if book.find_area(name) is some(holder) and holder != position { fail NameRefusal.name_taken }
 
   var renamed = book
   renamed.names[position].name = name

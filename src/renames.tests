@@ -41,7 +41,7 @@ test "a sheet can take its own name in any case, an area's, or one that only loo
 
 expect rename_sheet(text_reader.read(namesakes), 1, each("PLAN", "notes")) fails :name_taken
 expect rename_sheet(text_reader.read("sheet S\nsheet Größe"), 0, "GRO\u{308}SSE") fails :name_taken
-expect rename_sheet(text_reader.read(namesakes), 1, "") fails :empty_name
+expect rename_sheet(text_reader.read(namesakes), 1, "") fails :bad_name
 
 test "an area's new name shows wherever the area was used, and nowhere else" {
   outcome = rename_area(text_reader.read(namesakes), 0, "Plan")

@@ -1,8 +1,8 @@
 // Inserts, deletes and moves a sheet by the names that were typed, and words each refusal.
 import system
 import ./failure { Failure }
-import ./outcome { Outcome }
-import ./sheet_edits { BeforeItself, Refusal }
+import ./outcome { NameRefusal, Outcome }
+import ./sheet_edits { BeforeItself }
 import ./words
 import ./workbook { Workbook }
 
@@ -42,9 +42,9 @@ pub fn as_given(name: Str) -> Text {
     else fail Failure { stage: :refused, message: "a sheet's name has to be UTF-8" }
 }
 
-pub fn bad_sheet_name(refusal: Refusal, name: Str) -> Failure {
+pub fn bad_sheet_name(refusal: NameRefusal, name: Str) -> Failure {
   message: Text = match refusal {
-    :empty_name => "a sheet's name can't be empty"
+    :bad_name => "a sheet's name can't be empty"
     :name_taken => "there's already a sheet named {words.sheet_label(name)}"
   }
 

@@ -4,11 +4,9 @@ part sheet_rules
 
 import ./effects { Affected, Effect }
 import ./formula { Token }
-import ./outcome { Entry, Outcome }
+import ./outcome { Entry, NameRefusal, Outcome }
 import ./reference { Reference }
 import ./workbook { Block, NamedArea, Sheet, Workbook }
-
-pub type Refusal = empty_name | name_taken
 
 // A move was refused, since it would put a sheet before itself.
 pub data BeforeItself {}
@@ -31,8 +29,8 @@ pub fn insert_sheet(book: Workbook, position: Size, name: Str) -> Outcome {
       and result.entries.is_empty()
   }
 
-  if name.is_empty() { fail Refusal.empty_name }
-  if book.find_sheet(name) is not none { fail Refusal.name_taken }
+  if name.is_empty() { fail NameRefusal.bad_name }
+  if book.find_sheet(name) is not none { fail NameRefusal.name_taken }
 
   var outcome = renumbered(book, :insert(position))
   outcome.book.sheets.insert(position, Sheet { name, blocks: [] })

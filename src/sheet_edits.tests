@@ -73,4 +73,4 @@ test "a named area that was already lost isn't listed again, and nor is a formul
 
 expect printed(delete_sheet(text_reader.read("name N = S!A1\nsheet S"), 0).book) == "name N = #REF!"
 expect insert_sheet(text_reader.read(linked), 0, "b") fails :name_taken
-expect insert_sheet(text_reader.read(linked), 0, "") fails :empty_name
+expect insert_sheet(text_reader.read(linked), 0, "") fails :bad_name
