@@ -1,9 +1,10 @@
 // What a row or column edit has to do to the cells of a workbook. Only claims use these terms. They
-// build on the rules for one reference, which following.stet proves.
+// build on the rules for one reference, which line_rules.stet proves.
 import ./effects { Affected, Effect }
 import ./following { Host, LineEdit }
 import ./formula { Token }
 import ./grid { Area, Axis, Interval, Line }
+import ./line_rules
 import ./outcome { Entry }
 import ./reference { Reference }
 import ./workbook { Block, Content, NamedArea, Sheet, tokens_of }
@@ -191,7 +192,7 @@ pub proof fn moving_back_restores_a_cell(
   moved: Content,
   now: Content,
 ) {
-  require following.undoes(back, change), new_host.sheet == host.sheet
+  require line_rules.undoes(back, change), new_host.sheet == host.sheet
   require destination(change, host.sheet, host.line) == new_host.line
   require content_follows(change, host, was, moved), content_follows(back, new_host, moved, now)
   require every token in tokens_of(was) { effect_on(change, host, [], token) is none }
@@ -201,7 +202,7 @@ pub proof fn moving_back_restores_a_cell(
 
   prove every at in 0..tokens_of(was).size { tokens_of(now)[at] == tokens_of(was)[at] } by {
     if tokens_of(was)[at] is :reference(target) {
-      following.moving_back_restores_a_reference(change, back, target, host)
+      line_rules.moving_back_restores_a_reference(change, back, target, host)
     }
   }
 }
