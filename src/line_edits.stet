@@ -1,13 +1,13 @@
 // Inserts, deletes and moves rows and columns, and keeps track of what each formula lost or gained.
 part line_edit_lemmas
 
-import ./edit_rules {
-  across, along, are_its_effects, destination, is_kept, is_listed, is_piece, is_true_of,
-  lists_exactly, names_follow, sheet_follows,
-}
 import ./effects { Effect }
 import ./following { Host, LineEdit }
 import ./grid { Area, Axis, Interval }
+import ./line_rules {
+  across, along, are_its_effects, destination, is_kept, is_listed, is_piece, is_true_of,
+  lists_exactly, names_follow, sheet_follows,
+}
 import ./outcome { Entry, Outcome }
 import ./splitting { Stretch }
 import ./workbook { Block, NamedArea, Sheet, Workbook, are_apart, have_no_overlap }

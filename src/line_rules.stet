@@ -1,13 +1,25 @@
-// The rules that must always hold when rows or columns are inserted, deleted or moved. They're
-// stated in the terms that line_terms.stet defines.
+// The rules that must always hold when rows or columns are inserted, deleted or moved:
+// 1. A reference or a named area follows its cells.
+// 2. An insertion shrinks a reference only at the sheet's edge.
+// 3. A move loses no cell, though it may tear a range.
+// 4. Each cell that survives has the content that it would have had on its own.
+// 5. Whatever lost or gained cells is listed, and nothing else is.
+// 6. If a move lists nothing, moving back restores everything.
+//
+// They're stated in the terms that line_terms.stet defines. The spec functions here are the rules
+// for a whole workbook, which `line_edits.edit_lines` claims of its result.
 part line_terms
 
+import ./effects { Affected, Effect }
 import ./following { Host, LineEdit }
-import ./grid { Axis, Interval, Line }
+import ./formula { Token }
+import ./grid { Area, Axis, Interval, Line }
+import ./outcome { Entry }
 import ./reference { Coordinate, Reference, Span }
 import ./shift { Shift }
+import ./workbook { Block, Content, NamedArea, Sheet, tokens_of }
 
-// 1. A reference follows its cells.
+// 1. A reference or a named area follows its cells.
 
 // Take any line that survives. If the reference covered it, the reference is still there and covers
 // its new place. If not, it doesn't. So a single cell is followed, and a range keeps what it had.
@@ -107,6 +119,29 @@ pub proof fn keeps_its_direction(change: LineEdit, target: Reference, host: Host
   }
 }
 
+// A named area changes just as a fixed reference to its cells would, in a formula anywhere. It's
+// listed if that would be, and so never once it's #REF!.
+spec fn name_follows(change: LineEdit, was: NamedArea, now: NamedArea, effect: Effect?) -> Bool {
+  if now.name != was.name { return false }
+  target = was.target else return now.target is none and effect is none
+  every host: Host {
+    if is_pinned(target, change.shift.axis) and change.applies_to(target, host) {
+      now.target == change.follow(target, host) and effect == change.effect_on(target, host)
+    }
+  }
+}
+
+pub spec fn names_follow(
+  change: LineEdit,
+  was: [NamedArea],
+  now: [NamedArea],
+  name_effects: [Effect?],
+) -> Bool {
+  now.size == was.size
+    and name_effects.size == was.size
+    and every at in 0..was.size { name_follows(change, was[at], now[at], name_effects[at]) }
+}
+
 // 2. An insertion shrinks a reference only at the sheet's edge.
 
 // An insertion never makes a reference smaller, unless it then ends at the sheet's edge or is gone.
@@ -165,7 +200,60 @@ pub proof fn a_torn_range_ends_on_lines_that_stay(
     and meant(span.last, new_host) != new_line
 }
 
-// 4. Whatever lost or gained cells is listed, and nothing else is.
+// 4. Each cell that survives has the content that it would have had on its own.
+
+// A sheet has all of its cells that survive, each with the right content, and no others. Its blocks
+// are in order and apart, as the file needs them to be.
+pub spec fn sheet_follows(change: LineEdit, sheet: Size, was: [Block], now: [Block]) -> Bool {
+  (every block in was { is_kept(change, sheet, block, now) })
+    and (every piece in now {
+      any block in was { is_piece(change, sheet, block, piece) }
+    })
+    and workbook.are_in_order(now)
+    and if workbook.have_no_overlap(was) { workbook.have_no_overlap(now) }
+}
+
+// Whichever block has a surviving cell's new place, it has that cell's content and nobody else's.
+pub proof fn no_cell_is_overwritten(
+  change: LineEdit,
+  host: Host,
+  was: [Block],
+  now: [Block],
+  old_block: Size,
+  new_block: Size,
+) {
+  require sheet_follows(change, host.sheet, was, now), workbook.have_no_overlap(was)
+  require old_block < was.size, new_block < now.size
+
+  spec axis = change.shift.axis
+  spec block = was[old_block]
+  spec piece = now[new_block]
+  claim if along(block.area, axis).has(host.line)
+      and destination(change, host.sheet, host.line) is some(new_line)
+      and along(piece.area, axis).has(new_line)
+      and across(piece.area, axis).overlaps(across(block.area, axis)) {
+    content_follows(change, host, block.content, piece.content)
+  }
+}
+
+// 5. Whatever lost or gained cells is listed, and nothing else is.
+
+// Each cell that was affected is in an entry, and each entry is true.
+pub spec fn lists_exactly(
+  change: LineEdit,
+  sheets: [Sheet],
+  name_effects: [Effect?],
+  entries: [Entry],
+) -> Bool {
+  (every at, sheet in sheets {
+    every block in sheet.blocks { is_listed(change, at, name_effects, block, entries) }
+  })
+    and every entry in entries {
+      entry.sheet < sheets.size and any block in sheets[entry.sheet].blocks {
+        is_true_of(change, name_effects, block, entry)
+      }
+    }
+}
 
 // A reference that has ends along the edit's axis has lost cells just when a line of it is
 // deleted, or every line of it is pushed off the sheet.
@@ -193,9 +281,44 @@ pub proof fn loses_what_is_gone(change: LineEdit, target: Reference, host: Host)
   }
 }
 
-// A reference is listed just when it covers different cells than it did. It differs only in lines
-// that were asked to move. If it has lost cells, it has none of those left, and if it has gained
-// cells, it has them all.
+// An insertion lists a named area just when it has turned it into #REF!.
+pub proof fn an_insertion_lists_just_the_broken_names(
+  change: LineEdit,
+  was: NamedArea,
+  now: NamedArea,
+  effect: Effect?,
+  host: Host,
+) {
+  require change.shift.action is :insert, name_follows(change, was, now, effect)
+  require if was.target is some(target) {
+    is_pinned(target, change.shift.axis) and change.applies_to(target, host)
+  }
+
+  claim if was.target is not none and now.target is none { effect == :lost } else { effect is none }
+}
+
+// An insertion lists a formula's token just when it has turned it into #REF!, or it's a listed
+// name.
+pub proof fn an_insertion_lists_just_the_broken_tokens(
+  change: LineEdit,
+  host: Host,
+  name_effects: [Effect?],
+  was: Token,
+  now: Token,
+) {
+  require change.shift.action is :insert, token_follows(change, host, was, now)
+
+  spec effect = effect_on(change, host, name_effects, was)
+  claim match was {
+    :reference(_) if now is :constant(:error(:lost_reference)) => effect == :lost
+    :name(name) if name < name_effects.size => effect == name_effects[name]
+    else => effect is none
+  }
+}
+
+// After a move, a reference is listed just when it covers different cells than it did. It differs
+// only in lines that were asked to move. If it has lost cells, it has none of those left, and if it
+// has gained cells, it has them all.
 pub proof fn a_move_lists_just_what_differs(change: LineEdit, target: Reference, host: Host) {
   require change.shift.action is :move(_), change.applies_to(target, host)
 
@@ -231,7 +354,7 @@ pub proof fn lines_that_stay_together_are_not_listed(
   claim change.effect_on(target, host) is none
 }
 
-// 5. If a move lists nothing, moving back restores everything.
+// 6. If a move lists nothing, moving back restores everything.
 
 // Putting the moved lines before the one that used to follow them undoes a move.
 pub proof fn moving_back_undoes_a_move(change: LineEdit, back: LineEdit) {
@@ -262,4 +385,29 @@ pub proof fn moving_back_restores_a_reference(
     and back.applies_to(after, Host { ..host, line })
     and back.follow(after, Host { ..host, line }) == target
     and back.effect_on(after, Host { ..host, line }) is none
+}
+
+// If a move doesn't list a cell, moving back gives it the content that it had.
+pub proof fn moving_back_restores_a_cell(
+  change: LineEdit,
+  back: LineEdit,
+  host: Host,
+  new_host: Host,
+  was: Content,
+  moved: Content,
+  now: Content,
+) {
+  require undoes(back, change), new_host.sheet == host.sheet
+  require destination(change, host.sheet, host.line) == new_host.line
+  require content_follows(change, host, was, moved), content_follows(back, new_host, moved, now)
+  require every token in tokens_of(was) { effect_on(change, host, [], token) is none }
+
+  claim destination(back, host.sheet, new_host.line) == host.line
+  claim now == was
+
+  prove every at in 0..tokens_of(was).size { tokens_of(now)[at] == tokens_of(was)[at] } by {
+    if tokens_of(was)[at] is :reference(target) {
+      moving_back_restores_a_reference(change, back, target, host)
+    }
+  }
 }

@@ -1,9 +1,9 @@
 // Works out what an edit makes of a block, whose cells may no longer agree on one formula.
-import ./edit_rules { are_its_effects, destination, token_follows, tokens_follow }
 import ./effects { Affected, Effect }
 import ./following { Host, LineEdit }
 import ./formula { Token }
 import ./grid { Axis, Interval, Line }
+import ./line_rules { are_its_effects, destination, token_follows, tokens_follow }
 
 // Lines of a block that are still together after the edit, and still agree. `affected` has
 // references, and no names.
