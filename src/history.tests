@@ -10,11 +10,10 @@ import ./file_reader
 import ./file_writer
 import ./following { LineEdit }
 import ./grid { Axis, Interval }
-import ./helpers { printed }
+import ./helpers { printed, printed_sections, report_lines }
 import ./line_edits
 import ./outcome { NameRefusal, Outcome }
 import ./renames
-import ./report
 import ./sheet_edits
 import ./shift { Shift }
 import ./text_reader
@@ -378,15 +377,14 @@ fn edited(book: Workbook, change: Edit, new_sheet: Int) -> Outcome {
 }
 
 fn check_cells(book: Workbook, model: Model) {
-  sections = "{printed(book, :cells)}\n".split_text("sheet ")
-    .map(section => section.lines().map(line => Text(line)))
-  expect sections[0] == model.name_lines()
-  expect sections.size == 1 + model.order.size
+  sections = printed_sections(book, :cells)
+  expect sections.names == model.name_lines()
+  expect sections.sheets.size == model.order.size
   for position, sheet in model.order {
     cells = model.cells.filter(cell => cell.sheet == sheet)
-    section = sections[1 + position]
-    expect section[0] == model.tabs[sheet]
-    expect section[1..].sorted()
+    section = sections.sheets[position]
+    expect section.label == model.tabs[sheet]
+    expect section.lines.sorted()
       == cells.map(cell => "{model.address(cell)} {model.content(cell)}").sorted()
   }
 }
@@ -394,8 +392,8 @@ fn check_cells(book: Workbook, model: Model) {
 // Each cell that lost or gained something has to be on just one line, with cells that agree with
 // it.
 fn check_report(before: Workbook, outcome: Outcome, expected: Losses) {
-  var lines = List<Text>(), unlisted = copy expected.cells
-  report.print(before, outcome, line => lines.push(line))
+  lines = report_lines(before, outcome)
+  var unlisted = copy expected.cells
   expect lines.first_items(expected.names.size) == expected.names
 
   for line in lines[expected.names.size..] {

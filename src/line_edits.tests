@@ -1,14 +1,11 @@
-import ./helpers { printed }
+import ./helpers { build_and_edit, printed }
 import ./shift { Action, Shift }
 import ./text_reader
 
-// Edits the first sheet, S, whose statements are given with semicolons between them.
+// Returns the statements after the edit, in the form that they were given in.
 fn edited(statements: Str, action: Action, axis: Axis, lines: Str) -> Text {
-  book = text_reader.read("sheet S\n" + statements.replace("; ", "\n"))
-  shift = Shift { action, axis, lines: axis.parse_interval(lines) else panic("they're lines") }
-  printed(edit_lines(book, LineEdit { sheet: 0, shift }).book)
-    .replace("sheet S\n", "")
-    .replace("\n", "; ")
+  (_, outcome) = build_and_edit(statements, action, axis, lines)
+  printed(outcome.book).replace("sheet S\n", "").replace("\n", "; ")
 }
 
 test "cells move, and a deleted one takes its formula with it" {

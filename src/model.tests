@@ -7,7 +7,7 @@ import ./file_reader
 import ./file_writer
 import ./following { LineEdit }
 import ./grid { Axis, Interval }
-import ./helpers { printed }
+import ./helpers { printed, printed_sections }
 import ./line_edits { NoRoom }
 import ./outcome { Outcome }
 import ./shift { Shift }
@@ -274,16 +274,9 @@ fn Trial.edited(self, book: Workbook) -> Outcome {
 
 // Returns each cell with its sheet, sorted.
 fn cells_of(book: Workbook) -> List<Text> {
-  var cells = List<Text>(), sheet = ""
-  for line in printed(book, :cells).lines()[book.names.size..] {
-    if line.strip_prefix("sheet ") is some(name) {
-      sheet = name
-    } else {
-      cells.push("{sheet}!{line}")
-    }
-  }
-
-  cells.sorted()
+  sections = printed_sections(book, :cells)
+  expect sections.names.size == book.names.size
+  sections.sheets.flat_map(sheet => sheet.lines.map(line => "{sheet.label}!{line}")).sorted()
 }
 
 fn check(trial: Trial) {

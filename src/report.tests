@@ -1,17 +1,9 @@
-import ./following { LineEdit }
-import ./grid { Axis }
-import ./line_edits
-import ./shift { Action, Shift }
-import ./text_reader
+import ./helpers { build_and_edit, report_lines }
+import ./shift { Action }
 
-// Edits the rows of the first sheet, S, whose statements are given with semicolons between them.
 fn listed(statements: Str, action: Action, rows: Str) -> List<Text> {
-  book = text_reader.read("sheet S\n" + statements.replace("; ", "\n"))
-  lines = Axis.rows.parse_interval(rows) else panic("they're rows")
-  change = LineEdit { sheet: 0, shift: Shift { action, axis: :rows, lines } }
-  var output = List<Text>()
-  print(book, line_edits.edit_lines(book, change), line => output.push(line))
-  output
+  (book, outcome) = build_and_edit(statements, action, :rows, rows)
+  report_lines(book, outcome)
 }
 
 test "a formula is listed at its new place, with each thing that it lost" {

@@ -1,5 +1,4 @@
-import ./helpers { printed }
-import ./report
+import ./helpers { PrintedSheet, printed, printed_sections, report_lines }
 import ./text_reader
 
 const linked = """
@@ -21,11 +20,6 @@ test "a sheet can be inserted anywhere, and no formula changes" {
   expect outcome.entries.is_empty() and outcome.name_effects == [none, none]
 }
 
-// Returns the named areas, and then each sheet, as they're printed.
-fn sections(book: Workbook) -> List<Text> {
-  "{printed(book)}\n".split_text("sheet ").map(section => Text(section))
-}
-
 test "a sheet can be moved anywhere but before itself, and everything prints as it did" {
   (from, before) = (each(0..3), each(0..=3))
   book = text_reader.read(linked)
@@ -34,13 +28,13 @@ test "a sheet can be moved anywhere but before itself, and everything prints as 
     return
   }
 
-  var expected = sections(book)
-  moved = replace(edit expected[1 + from], "")
-  expected.insert(1 + before, moved)
-  expected.retain(section => not section.is_empty())
+  var expected = printed_sections(book)
+  moved = replace(edit expected.sheets[from], PrintedSheet { label: "" })
+  expected.sheets.insert(before, moved)
+  expected.sheets.retain(sheet => not sheet.label.is_empty())
 
   outcome = move_sheet(book, from, before)
-  expect sections(outcome.book) == expected
+  expect printed_sections(outcome.book) == expected
   expect outcome.entries.is_empty() and outcome.name_effects == [none, none]
 }
 
@@ -56,9 +50,7 @@ test "references to a deleted sheet become errors, and the rest keep their sheet
     A1:B9 =SUM(#REF!,Second,First,C!$D$1)
     """
 
-  var listed = List<Text>()
-  report.print(book, outcome, line => listed.push(line))
-  expect listed == [
+  expect report_lines(book, outcome) == [
     "name Second lost cells of B!$A:$B, now #REF!",
     "A!A1 lost cells of B!A1, now =#REF!+C!A1+A2",
     "C!A1:B9 lost cells of B!B2:C3 and Second, now =SUM(#REF!,Second,First,C!$D$1)",
