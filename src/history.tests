@@ -15,7 +15,7 @@ import ./line_edits
 import ./outcome { NameRefusal, Outcome }
 import ./renames
 import ./sheet_edits
-import ./shift { Shift }
+import ./shift { Action, Shift }
 import ./text_reader
 import ./workbook { Workbook }
 
@@ -46,9 +46,13 @@ data Model {
   cells: List<Cell> = [],
 }
 
+// Consecutive rows or columns. An edit gives every place by its position, counted from 0.
+data Lines { sheet: Size, axis: Size, at: Size, count: Size }
+
 type Edit =
-  | lines(is_insert: Bool, sheet: Size, axis: Size, at: Size, count: Size)
-  | move_lines(sheet: Size, axis: Size, at: Size, count: Size, before: Size)
+  | insert_lines(Lines)
+  | delete_lines(Lines)
+  | move_lines(Lines, before: Size)
   | insert_sheet(Size)
   | delete_sheet(Size)
   | move_sheet(from: Size, before: Size)
@@ -192,26 +196,52 @@ fn random_start(edit rng: Rng) -> (Model, Text) {
   (model, text.join("\n"))
 }
 
-fn random_edit(edit rng: Rng, sheets: Size, names: Size) -> Edit {
-  kind = rng.below(15)
-  if kind == 0 or sheets == 0 { return :insert_sheet(rng.below(sheets + 1)) }
-  if kind == 1 { return :delete_sheet(rng.below(sheets)) }
-  if kind == 8 {
-    from = rng.below(sheets)
-    return :move_sheet(from, (from + 1 + rng.below(sheets)) % (sheets + 1))
-  }
-
-  if kind >= 13 {
-    name = new_names[rng.below(new_names.size)]
-    if kind == 13 { return :rename_sheet(rng.below(sheets), name) }
-    return :rename_area(rng.below(names), name)
-  }
-
-  (sheet, axis, at, count) = (rng.below(sheets), rng.below(2), rng.below(8), 1 + rng.below(3))
-  if kind < 8 { return :lines(kind < 5, sheet, axis, at, count) }
-  place = rng.below(9)
-  :move_lines(sheet, axis, at, count, if place < at { place } else { place + count })
+// Each kind of edit is drawn in proportion to its weight.
+table EditKind | weight: Size {
+  insert_sheet | 1
+  delete_sheet | 1
+  insert_lines | 3
+  delete_lines | 3
+  move_sheet   | 1
+  move_lines   | 4
+  rename_sheet | 1
+  rename_area  | 1
 }
+
+fn random_edit(edit rng: Rng, sheets: Size, names: Size) -> Edit {
+  kinds = EditKind.all.flat_map(kind => List.filled(kind.weight, kind))
+  drawn = kinds[rng.below(kinds.size)]
+  kind: EditKind = if sheets == 0 { :insert_sheet } else { drawn }
+  match kind {
+    :insert_sheet => :insert_sheet(rng.below(sheets + 1))
+    :delete_sheet => :delete_sheet(rng.below(sheets))
+    :insert_lines => :insert_lines(random_lines(edit rng, sheets))
+    :delete_lines => :delete_lines(random_lines(edit rng, sheets))
+    :move_sheet => {
+      from = rng.below(sheets)
+      :move_sheet(from, (from + 1 + rng.below(sheets)) % (sheets + 1))
+    }
+    :move_lines => {
+      lines = random_lines(edit rng, sheets)
+      place = rng.below(9)
+      :move_lines(lines, if place < lines.at { place } else { place + lines.count })
+    }
+    :rename_sheet => {
+      name = random_name(edit rng)
+      :rename_sheet(rng.below(sheets), name)
+    }
+    :rename_area => {
+      name = random_name(edit rng)
+      :rename_area(rng.below(names), name)
+    }
+  }
+}
+
+fn random_lines(edit rng: Rng, sheets: Size) -> Lines {
+  Lines { sheet: rng.below(sheets), axis: rng.below(2), at: rng.below(8), count: 1 + rng.below(3) }
+}
+
+fn random_name(edit rng: Rng) -> Text { new_names[rng.below(new_names.size)] }
 
 // Puts `count` ids, from `at` on, just before the one that's now at `before`.
 fn move_ids(edit ids: List<Int>, at: Size, count: Size, before: Size) {
@@ -240,13 +270,14 @@ fn Model.change_ids(edit self, change: Edit) {
     :move_sheet(from, before) => move_ids(edit @order, from, 1, before)
     :rename_sheet(position, name) => @tabs[@order[position]] = name
     :rename_area(position, name) => @names[position] = name
-    :move_lines(sheet, axis, at, count, before) =>
-      move_ids(edit @lines[@order[sheet]][axis], at, count, before)
-    :lines(is_insert, sheet, axis, at, count) => for _ in 0..count {
+    :insert_lines(Lines { sheet, axis, at, count }) => for _ in 0..count {
       @next_id += 1
-      edit lines = @lines[@order[sheet]][axis]
-      if is_insert { lines.insert(at, @next_id) } else { _ = lines.remove(at) }
+      @lines[@order[sheet]][axis].insert(at, @next_id)
     }
+    :delete_lines(Lines { sheet, axis, at, count }) =>
+      @lines[@order[sheet]][axis].remove_range(at, at + count)
+    :move_lines(Lines { sheet, axis, at, count }, before) =>
+      move_ids(edit @lines[@order[sheet]][axis], at, count, before)
   }
 }
 
@@ -274,7 +305,7 @@ fn Model.left_of(self, operand: Operand, change: Edit, after: Model) -> (Operand
     covered = ids_between(was, one.id, other.id)
     var kept = now.filter(id => covered.has(id))
     if kept.is_empty() { return (:lost, :lost) }
-    if change is :move_lines(_, _, at, count, _)
+    if change is :move_lines(Lines { at, count, .. }, _)
         and ids_between(now, kept[0], kept[kept.size - 1]) != kept {
       kept.retain(id => not was[at..at + count].has(id))
     }
@@ -360,20 +391,15 @@ fn edited(book: Workbook, change: Edit, new_sheet: Int) -> Outcome {
     :move_sheet(from, before) => sheet_edits.move_sheet(book, from, before)
     :rename_sheet(position, name) => renames.rename_sheet(book, position, name)
     :rename_area(position, name) => renames.rename_area(book, position, name)
-    :move_lines(sheet, axis, at, count, before) => {
-      lines = Interval { first: at + 1, last: at + count }
-      shift = Shift { action: :move(before + 1), axis: Axis.all[axis], lines }
-      line_edits.edit_lines(book, LineEdit { sheet, shift })
-    }
-    :lines(is_insert, sheet, axis, at, count) => {
-      lines = Interval { first: at + 1, last: at + count }
-      action: shift.Action = if is_insert { :insert } else { :delete }
-      line_edits.edit_lines(book, LineEdit {
-        sheet,
-        shift: Shift { action, axis: Axis.all[axis], lines },
-      })
-    }
+    :insert_lines(lines) => line_edits.edit_lines(book, lines.to_edit(:insert))
+    :delete_lines(lines) => line_edits.edit_lines(book, lines.to_edit(:delete))
+    :move_lines(lines, before) => line_edits.edit_lines(book, lines.to_edit(:move(before + 1)))
   }
+}
+
+fn Lines.to_edit(self, action: Action) -> LineEdit {
+  lines = Interval { first: @at + 1, last: @at + @count }
+  LineEdit { sheet: @sheet, shift: Shift { action, axis: Axis.all[@axis], lines } }
 }
 
 fn check_cells(book: Workbook, model: Model) {
