@@ -39,7 +39,7 @@ pub fn Content.tokens(self) -> [Token] {
   }
 }
 
-// Claims use this in place of `tokens`, so that a slip there can't hide a loss from them too.
+// Claims use this in place of `tokens`, so that a slip there can't hide a token from them too.
 pub spec fn tokens_of(content: Content) -> [Token] {
   if content is :formula(tokens) { tokens } else { [] }
 }

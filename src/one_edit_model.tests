@@ -1,6 +1,9 @@
-// Compares row and column edits with a slow model, which gives every cell its own formula, and
-// finds where a line went by really inserting into and removing from a list. Pairs are (row,
-// column).
+// Compares one row or column edit at a time with a slow model, which gives every cell its own
+// formula, and finds where a line went by really inserting into and removing from a list. Pairs are
+// (row, column).
+//
+// It reaches the sheet's far edges, and counts the pieces of each block. edit_series_model.tests
+// covers the other kinds of edit, and the printed list.
 import random { Rng }
 import ./effects { Effect }
 import ./file_reader
@@ -186,8 +189,8 @@ fn Trial.new_line(self, sheet: Int, line: Int) -> Int? {
   (try lines.find(line)) + 1
 }
 
-// Returns the smallest range that has all the cells that survive, and whether that's a loss. It
-// isn't if an insertion pushed off only some, and the range then runs to the sheet's edge. If a
+// Returns the smallest range that has all the cells that survive, and why it's listed, if it is.
+// It isn't if an insertion pushed off only some, and the range then runs to the sheet's edge. If a
 // move parts them, the moved ones don't count.
 fn Trial.new_range(self, range: Range, home: Int) -> (Range?, Effect?) {
   sheet = range.sheet else home
@@ -309,7 +312,7 @@ fn check(trial: Trial) {
   expect book.sheets.sum(each => each.blocks.size) == expected.blocks
 }
 
-test "an edit gives the model's cells, losses and number of pieces" {
+test "an insertion or a deletion gives the model's cells, list and number of pieces" {
   var rng = random.new(each(0..20))
   for _ in 0..250 { check(random_trial(edit rng)) }
 }

@@ -3,7 +3,7 @@
 // only changes the lists of ids or a name, and an address is found by searching them. Pairs are
 // (row, column).
 //
-// It stays near the top left of the sheets. model.tests covers their far edges.
+// It stays near the top left of the sheets. one_edit_model.tests covers their far edges.
 import random { Rng }
 import ./effects { Effect }
 import ./file_reader
@@ -327,23 +327,23 @@ fn Model.left_of(self, operand: Operand, change: Edit, after: Model) -> (Operand
 data Listed { rest_of_line: Text, effects: List<Effect?>, shared_form: List<Operand> }
 
 // `cells` has each cell that lost or gained something, by its sheet and its new address.
-data Losses { names: List<Text> = [], cells: Map<Text, Listed> = Map() }
+data ExpectedList { names: List<Text> = [], cells: Map<Text, Listed> = Map() }
 
 table wording(effect: Effect) -> Str {
   :lost   => "lost cells of"
   :gained => "gained cells in"
 }
 
-fn Model.apply(edit self, change: Edit) -> Losses {
+fn Model.apply(edit self, change: Edit) -> ExpectedList {
   before = copy self
   @change_ids(change)
 
-  var losses = Losses {}
+  var list = ExpectedList {}
   for name, target in before.targets {
     (left, fate) = before.left_of(target, change, self)
     @targets[name] = left
     if fate is some(effect) {
-      losses.names.push(
+      list.names.push(
         "name {@names[name]} {wording(effect)} {before.spell(target)}, now {@spell(left)}"
       )
     }
@@ -373,14 +373,14 @@ fn Model.apply(edit self, change: Edit) -> Losses {
     if clauses.is_empty() { continue }
     (from, to) = (before.address(was), @address(now))
     origin = if from == to { "" } else { "(moved from {from}) " }
-    losses.cells["{@tabs[now.sheet]}!{to}"] = Listed {
+    list.cells["{@tabs[now.sheet]}!{to}"] = Listed {
       rest_of_line: "{origin}{clauses.join(", ")}, now {@content(now)}",
       effects: fates.map(fate => fate.1),
       shared_form: @shared_form(now),
     }
   }
 
-  losses
+  list
 }
 
 // `new_sheet` is the id for a sheet that's inserted.
@@ -417,7 +417,7 @@ fn check_cells(book: Workbook, model: Model) {
 
 // Each cell that lost or gained something has to be on just one line, with cells that agree with
 // it.
-fn check_report(before: Workbook, outcome: Outcome, expected: Losses) {
+fn check_report(before: Workbook, outcome: Outcome, expected: ExpectedList) {
   lines = report_lines(before, outcome)
   var unlisted = copy expected.cells
   expect lines.first_items(expected.names.size) == expected.names
