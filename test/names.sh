@@ -1,16 +1,15 @@
 #!/bin/sh
 # Runs the built program, $PROGRAM, with names whose exact bytes matter.
-set -eu
+. "$(dirname "$0")/helpers.sh"
 
 echo 'sheet S' > book.txt
 "$PROGRAM" build book.txt -o book
 
-refused() {
-  code=0
-  "$PROGRAM" "$@" -o refused 2> error || code=$?
-  [ "$code" = 1 ] || { echo "$1 exited with $code"; exit 1; }
-  echo "rebook: a sheet's name has to be UTF-8" | cmp - error
-  [ ! -e refused ]
+not_utf8="a sheet's name has to be UTF-8"
+
+# Prints each edit that takes a sheet, on the workbook `named` and its sheet $name.
+edits_of_the_named_sheet() {
+  edits named '"$name"' | grep -F '$name'
 }
 
 # Checks that `new` is the workbook that has the sheets with these names.
@@ -21,7 +20,8 @@ has_sheets() {
 }
 
 # This is Größe in Latin-1.
-refused insert-sheet book "$(printf 'Gr\366\337e')"
+latin1=$(printf 'Gr\366\337e')
+refused 1 "$not_utf8" 'insert-sheet book "$latin1" -o refused'
 
 # This is U+10FEF6, which is also what stands for the byte F6 in a Stet program's arguments.
 name=$(printf '\364\217\273\266')
@@ -51,12 +51,7 @@ for name in Größe "$(printf 'o\314\210')" कीमत 📈 "$(printf '\357\27
   has_sheets "$name"
   "$PROGRAM" rename-sheet named "$name" T -o new
   has_sheets S T
-  "$PROGRAM" move-rows named "$name" 2 --before 1 -o new
-  "$PROGRAM" move-columns named "$name" B --before A -o new
-  for action in insert delete; do
-    "$PROGRAM" "$action-rows" named "$name" 1 -o new
-    "$PROGRAM" "$action-columns" named "$name" A -o new
-  done
+  edits_of_the_named_sheet | while read -r edit; do rebook "$edit -o new"; done
 done
 
 # None of them takes anything else: a stray byte, or a character that's cut short, overlong, a
@@ -65,19 +60,14 @@ printf 'sheet \047\364\217\273\266\047\n' > named.txt
 "$PROGRAM" build named.txt -o named
 for bytes in '\366' 'a\200' 'a\303' '\300\257' '\355\240\200' '\364\220\200\200'; do
   name=$(printf "$bytes")
-  refused delete-sheet named "$name"
-  refused insert-sheet named "$name"
-  refused insert-sheet named T --before "$name"
-  refused move-rows named "$name" 2 --before 1
-  refused move-columns named "$name" B --before A
-  refused move-sheet named "$name"
-  refused move-sheet book S --before "$name"
-  refused rename-sheet named "$name" T
-  refused rename-sheet book S "$name"
-  for action in insert delete; do
-    refused "$action-rows" named "$name" 1
-    refused "$action-columns" named "$name" A
-  done
+  while read -r command; do
+    refused 1 "$not_utf8" "$command -o refused"
+  done <<COMMANDS
+$(edits_of_the_named_sheet)
+insert-sheet named "\$name"
+move-sheet book S --before "\$name"
+rename-sheet book S "\$name"
+COMMANDS
 done
 
 # An area is found however its accent is stored, and takes no name that isn't UTF-8.
@@ -85,10 +75,7 @@ printf 'name Größe = #REF!\n' > area.txt
 "$PROGRAM" build area.txt -o area
 "$PROGRAM" rename-area area "$(printf 'GRO\314\210SSE')" Maß -o new
 [ "$("$PROGRAM" print new)" = 'name Maß = #REF!' ]
-latin1=$(printf 'Gr\366\337e')
-for names in "$latin1 Size" "Größe $latin1"; do
-  code=0
-  "$PROGRAM" rename-area area $names -o refused 2> error || code=$?
-  [ "$code" = 1 ] || { echo "rename-area exited with $code"; exit 1; }
-  [ ! -e refused ]
-done
+refused 1 "there's no area named 'Gr\\u{10fef6}\\u{10fedf}e'" \
+  'rename-area area "$latin1" Size -o refused'
+refused 1 "an area's name has to be one word that isn't a cell, TRUE or FALSE" \
+  'rename-area area Größe "$latin1" -o refused'

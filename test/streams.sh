@@ -1,66 +1,51 @@
 #!/bin/sh
 # Runs the built program, $PROGRAM, in pipelines, and with an output that is also where it prints.
-set -eu
+. "$(dirname "$0")/helpers.sh"
 
 printf 'sheet S\nA1 1\nB2 =A1\nsheet T\nA1 =S!A1\n' > book.txt
 "$PROGRAM" build book.txt -o book
 
 # An edit that loses cells can be piped into another command.
-"$PROGRAM" delete-rows book S 1 -o /dev/stdout 2> losses | "$PROGRAM" print /dev/stdin > printed
+"$PROGRAM" delete-rows book S 1 -o /dev/stdout 2> list | "$PROGRAM" print /dev/stdin > printed
 printf 'sheet S\nB1 =#REF!\nsheet T\nA1 =#REF!\n' | cmp - printed
 
 # However its output is reached, an edit gives the workbook and the list that it gives for a plain
-# file. Each way of running it leaves them in `new` and `losses`.
-while read -r edit; do
-  "$PROGRAM" $edit -o expected > expected-losses
+# file. Each way of running it leaves them in `new` and `list`.
+build_sample
+edits sample S | while read -r edit; do
+  "$PROGRAM" $edit -o expected > expected-list
   while read -r way; do
-    rm -f new losses
-    eval "\"\$PROGRAM\" $edit $way" && cmp expected new && cmp expected-losses losses ||
-      { echo "wrong for $edit $way"; exit 1; }
+    rm -f new list
+    rebook "$edit $way" && cmp expected new && cmp expected-list list ||
+      fail "wrong for $edit $way"
   done <<'WAYS'
--o new > new 2> losses
--o /dev/stdout > new 2> losses
--o /dev/stdout 2> losses | cat > new
--o /dev/fd/1 2> losses | cat > new
--o /dev/fd/3 3>&1 2> losses | cat > new
--o /dev/stderr 2> new > losses
--o new 2> new > losses
+-o new > new 2> list
+-o /dev/stdout > new 2> list
+-o /dev/stdout 2> list | cat > new
+-o /dev/fd/1 2> list | cat > new
+-o /dev/fd/3 3>&1 2> list | cat > new
+-o /dev/stderr 2> new > list
+-o new 2> new > list
 WAYS
-done <<'EDITS'
-delete-rows book S 1
-delete-columns book S A
-delete-sheet book S
-insert-rows book S 1
-insert-columns book S A
-insert-sheet book New
-rename-sheet book S New
-EDITS
+done
 
 # If the list has nowhere else to go, the edit is refused.
-code=0
-"$PROGRAM" delete-rows book S 1 -o /dev/stdout > both 2>&1 || code=$?
-[ "$code" = 2 ]
-echo 'rebook: --out is where both output and errors go, so losses could not be listed' | cmp - both
+refused 2 '--out is where both output and errors go, so losses could not be listed' \
+  'delete-rows book S 1 -o /dev/stdout >&2'
 
 # A list that can't be written is reported as lost output.
 code=0
 "$PROGRAM" delete-rows book S 1 -o /dev/stdout > new 2> /dev/full || code=$?
-[ "$code" = 3 ]
+expect "$code" 3
 
 # However no text arrives, the output stays as it was.
-cp book original
+is_empty='1:1: the text is empty'
 : > nothing.txt
-while read -r way; do
-  code=0
-  eval "$way -o book" 2> error || code=$?
-  [ "$code" = 1 ] && grep -q 'the text is empty' error && cmp original book ||
-    { echo "wrong for $way"; exit 1; }
-done <<'WAYS'
-"$PROGRAM" print book | sed 's/S/T/U/' 2> /dev/null | "$PROGRAM" build /dev/stdin
-echo | "$PROGRAM" build /dev/stdin
-"$PROGRAM" build /dev/stdin < nothing.txt
-"$PROGRAM" build /dev/null
-WAYS
+"$PROGRAM" print book | sed 's/S/T/U/' 2> /dev/null |
+  refused 1 "/dev/stdin:$is_empty" 'build /dev/stdin -o book'
+echo | refused 1 "/dev/stdin:$is_empty" 'build /dev/stdin -o book'
+refused 1 "/dev/stdin:$is_empty" 'build /dev/stdin -o book < nothing.txt'
+refused 1 "/dev/null:$is_empty" 'build /dev/null -o book'
 
 # A workbook with no sheets still gets through a pipeline.
 "$PROGRAM" delete-sheet book T -o /dev/stdout | "$PROGRAM" delete-sheet /dev/stdin S -o none
