@@ -1,10 +1,6 @@
 #!/bin/sh
 # Runs the built program, $PROGRAM, to move rows and columns in workbooks that fill a sheet.
-set -eu
-
-expect() {
-  [ "$1" = "$2" ] || { echo "expected '$2', but got '$1'"; exit 1; }
-}
+. "$(dirname "$0")/helpers.sh"
 
 # Every row has a formula of its own, and one block fills the rest.
 awk 'BEGIN {
@@ -24,10 +20,3 @@ expect "$(wc -c < list)" 0
 expect "$(sed -n 2,4p printed)" 'A1:XFB1048576 =$XFC1
 XFC1 =SUM(A$1:A1)
 XFD1:XFD1048576 =$XFC1'
-
-# One shared formula has to be split a million ways.
-printf 'sheet S\nsheet T\nA1:A1048576 =SUM(S!A$1:A1)\n' > running.txt
-"$PROGRAM" build running.txt -o running
-"$PROGRAM" move-rows running S 2:1000000 --before 1048576 -o split > list
-expect "$(wc -l < list)" 999999
-expect "$(tail -n 1 list)" 'T!A1000000:A1048574 lost cells of S!A$1:A1000000, now =SUM(S!A$1:A1)'

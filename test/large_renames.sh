@@ -1,6 +1,6 @@
 #!/bin/sh
 # Runs the built program, $PROGRAM, to rename sheets and areas in large workbooks.
-set -eu
+. "$(dirname "$0")/helpers.sh"
 
 # Renames the sheet Draft and the area Rate in the workbook that book.txt gives, and then back.
 check() {
